@@ -1,0 +1,27 @@
+# Notes
+
+## Open questions
+SPEC.md is a short brief, so these were decided here. The owner may want them otherwise.
+- **How many points?** It gives no numbers. A child's first defeat of a machine earns 10, and each
+  different order after that earns 1, so that breaking many machines pays better than milking one.
+- **Does building earn points?** It only mentions points for attacks, but then handing in a machine
+  could only help one's rivals. So a sound machine earns 50, and the first three ranks earn more.
+- **What's "the same attack"?** Here it's the same child, machine and *relative* order. A gate only
+  compares, so 3 1 2 and 30 10 20 are one attack.
+- **"By size and depth"** is read as fewest gates first, with depth breaking ties.
+- **When is "the weekend"?** Noon UTC on Saturday, which is the weekend in every time zone. A leader
+  may name another time, even on a weekday, as for a holiday camp.
+- **Who may join?** Only those whom a leader enrolls, since a child with a second account could build
+  a bad machine and attack it. The leader sets their passwords, and so could sign in as any of them.
+
+## Rules that must always hold
+1. A machine is called sound only if it passes every light-and-heavy pattern, so nobody can defeat a
+   sound machine.
+2. Each failure comes with an order that shows it.
+3. Marbles are never lost or duplicated in a replay.
+4. Sending the same attack twice earns nothing more, and an attack earns points only if it defeats
+   someone else's machine while attacks are open.
+5. No other child can see my machine until building closes. Only I can change it, and after that
+   nobody can.
+6. A sound machine never ranks behind a bigger one, or behind a deeper one of its own size. Results
+   are final.
