@@ -1,0 +1,3 @@
+# Marble Sorter Showdown
+
+An HTTP service for a coding club, as SPEC.md describes.

@@ -1,0 +1,48 @@
+// These tests run the real server on a simulated network, disk and clock. Each begins on Monday
+// 2027-03-01, just after 09:00 UTC.
+import server/scenarios { Reply, TestClient, anonymous, as_user, kill, start }
+
+with scenarios
+
+fn with_server(scene: fn()) {
+  scenarios.run(main, settings: ["LEADER_NAME=lee", "LEADER_PASSWORD=lee password"], scene)
+}
+
+fn log_in(name: Str) -> TestClient {
+  as_user(name)
+    .with_login(anonymous().post("/login", "name={name}&password={name}+password", :form))
+}
+
+// Building closes on Wednesday.
+const sort_three = `{"job":{"tracks":3,"goal":"sort"},"closes_at":"2027-03-03T09:00:00Z"}`
+
+// ## Weeks
+
+test "a leader sets a job, which is judged on the weekend and survives a crash" {
+  with_server(() => {
+    lee = log_in("lee")
+    week = lee.post("/weeks", sort_three)
+    expect week.status() == 201 and week.int_at("week") == 1
+    expect week.text_at("judging_at") == "2027-03-06T12:00:00.000Z"
+    expect anonymous().post("/weeks", sort_three).status() == 401
+
+    kill()
+    start([])
+    expect lee.post("/weeks", sort_three).int_at("week") == 2
+  })
+}
+
+test "a week with an impossible job or schedule is refused" {
+  with_server(() => {
+    lee = log_in("lee")
+    for plan in [
+      sort_three.replace(`"tracks":3`, `"tracks":11`),
+      sort_three.replace(`"sort"`, `{"lightest":3}`),
+      sort_three.replace("2027", "2026"),
+      sort_three.replace("2027-03-03", "9999-12-31"),
+      sort_three.replace(`Z"`, `Z","judging_at":"2027-03-03T09:00:00Z"`),
+    ] {
+      expect lee.post("/weeks", plan).status() == 400
+    }
+  })
+}
