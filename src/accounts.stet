@@ -1,14 +1,23 @@
-// Logging in and out.
-import server/http { Anyone, NoLimit, Request, Response, SignedIn }
-import server/members
+// Logging in and out, and the routes by which a leader keeps the club's list of children. Nobody
+// joins by themselves, since a child with two accounts could attack their own machine.
+import error
+import json { Json }
+import server/http { Anyone, Created, NoLimit, Reply, Request, Response, SignedIn, Staff }
+import server/members { Members }
 import server/verbs { Verbs }
-import ./state { database }
+import ./state { database, leader_role }
 
 pub fn add_routes(edit router: http.Router<Text>) {
   router.write("POST /logout", log_out)
+  router.read("GET /children", list)
+  router.write("DELETE /children/:name", remove)
 
   // These hash a password, so they get a longer time limit.
-  router.with(members.slow, group => { group.write("POST /login", log_in) })
+  router.with(members.slow, group => {
+    group.write("POST /login", log_in)
+    group.write("POST /children", enroll)
+    group.write("PUT /children/:name/password", reset_password)
+  })
 }
 
 // server/members limits the guesses itself.
@@ -18,4 +27,48 @@ fn log_in(_: Anyone<NoLimit>, request: Request) -> Response {
 
 fn log_out(caller: SignedIn<Text>, request: Request) -> Response {
   members.log_out(request, caller, database)
+}
+
+// Fails with 404 if nobody has that name.
+pub fn id_of(club: Members, name: Str) -> Text { error.found(club.by_name(name)).id }
+
+pub fn children(club: Members) -> List<members.Member> {
+  club.list().items.filter(member => member.role < leader_role)
+}
+
+data ChildrenResponse is Json { children: List<Text> }
+
+fn list(_: Staff<Text>) -> ChildrenResponse {
+  ChildrenResponse { children: children(database.members()).map(child => child.name) }
+}
+
+data NewChild is Json { name: Text, password: Text }
+data ChildResponse is Json { name: Text }
+
+fn enroll(leader: Staff<Text>, request: Request, new: NewChild) -> Response {
+  password = members.hash_password(new.password, database)
+  database.write(request, leader, (_, tx) => {
+    child = members.add_account(edit tx, new.name, password, database)
+    Created(ChildResponse { name: child.name }).respond()
+  })
+}
+
+data NewPassword is Json { password: Text }
+
+// This also logs the child out everywhere.
+fn reset_password(leader: Staff<Text>, request: Request, name: Str, new: NewPassword) -> Response {
+  password = members.hash_password(new.password, database)
+  database.write(request, leader, (_, tx) => {
+    id = id_of(tx.members, name)
+    members.set_password(edit tx, id, password, members.as_staff(leader), database)
+    http.empty(204)
+  })
+}
+
+fn remove(leader: Staff<Text>, request: Request, name: Str) -> Response {
+  database.write(request, leader, (_, tx) => {
+    id = id_of(tx.members, name)
+    members.remove_account(edit tx, id, members.as_staff(leader), database)
+    http.empty(204)
+  })
 }

@@ -12,6 +12,9 @@ import ./accounts
 import ./state { database, leader_role }
 import ./weeks
 
+// The whole club is judged in one change, and fits on one ladder.
+const max_members = 500
+
 fn add_routes(edit router: http.Router<Text>) {
   accounts.add_routes(edit router)
   weeks.add_routes(edit router)
@@ -33,7 +36,8 @@ fn main() {
 
   // Check the settings first, since opening the data may upgrade it, and that can't be undone.
   http_config.validate(host)
-  with saved_state.Store = database.open() {
+  options = saved_state.Options { members: members.Options { max_members } }
+  with saved_state.Store = database.open(options) {
     members.add_admin_from_env("LEADER_NAME", "LEADER_PASSWORD", database, leader_role)
 
     // Up to four cores serve requests. They share what's provided above, and each has its own

@@ -1,5 +1,6 @@
 // These tests run the real server on a simulated network, disk and clock. Each begins on Monday
 // 2027-03-01, just after 09:00 UTC.
+import json
 import server/scenarios { Reply, TestClient, anonymous, as_user, kill, start }
 
 with scenarios
@@ -13,8 +14,43 @@ fn log_in(name: Str) -> TestClient {
     .with_login(anonymous().post("/login", "name={name}&password={name}+password", :form))
 }
 
+fn enroll(leader: TestClient, name: Str) -> TestClient {
+  child = json.object().put("name", name).put("password", "{name} password").finish()
+  expect leader.post("/children", child).status() == 201
+  log_in(name)
+}
+
 // Building closes on Wednesday.
 const sort_three = `{"job":{"tracks":3,"goal":"sort"},"closes_at":"2027-03-03T09:00:00Z"}`
+
+// ## Accounts
+
+test "only a leader enrolls children, and each name is taken once" {
+  with_server(() => {
+    lee = log_in("lee")
+    ann = enroll(lee, "ann")
+    expect ann.post("/children", `{"name":"twin","password":"twin password"}`).status() == 403
+    expect ann.post("/weeks", sort_three).status() == 403
+    expect lee.post("/children", `{"name":"ANN","password":"ann password"}`).status() == 409
+    expect lee.post("/children", `{"name":"a/b","password":"ann password"}`).status() == 400
+    expect lee.get("/children").body == `{"children":["ann"]}`
+  })
+}
+
+test "a new password or a removal logs a child out" {
+  with_server(() => {
+    lee = log_in("lee")
+    (ann, bo) = (enroll(lee, "ann"), enroll(lee, "bo"))
+    expect lee.put("/children/ann/password", `{"password":"a new password"}`).status() == 204
+    expect ann.post("/logout", "").status() == 401
+    expect anonymous().post("/login", "name=ann&password=a+new+password", :form).status() == 200
+
+    expect lee.delete("/children/bo").status() == 204
+    expect bo.post("/logout", "").status() == 401
+    expect lee.delete("/children/bo").status() == 404
+    expect lee.delete("/children/lee").status() == 403
+  })
+}
 
 // ## Weeks
 
