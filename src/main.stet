@@ -9,6 +9,7 @@ import server/http
 import server/members
 import server/saved_state
 import ./accounts
+import ./clockwork
 import ./state { database, leader_role }
 import ./weeks
 
@@ -18,6 +19,7 @@ const max_members = 500
 fn add_routes(edit router: http.Router<Text>) {
   accounts.add_routes(edit router)
   weeks.add_routes(edit router)
+  clockwork.add_jobs(edit router)
   router.health("/healthz", () => true)
 }
 

@@ -1,7 +1,9 @@
 // These tests run the real server on a simulated network, disk and clock. Each begins on Monday
 // 2027-03-01, just after 09:00 UTC.
 import json
-import server/scenarios { Reply, TestClient, anonymous, as_user, kill, start }
+import server/scenarios {
+  Reply, TestClient, anonymous, as_user, becomes_true, day, kill, move_clock, start,
+}
 
 with scenarios
 
@@ -22,6 +24,15 @@ fn enroll(leader: TestClient, name: Str) -> TestClient {
 
 // Building closes on Wednesday.
 const sort_three = `{"job":{"tracks":3,"goal":"sort"},"closes_at":"2027-03-03T09:00:00Z"}`
+
+// Moves the clock on, and waits for week 1 to reach this phase.
+fn skip_to(phase: Str, by: Duration, client: TestClient) {
+  move_clock(by)
+  expect becomes_true(10s, () => client.get("/weeks/1").text_at("phase") == phase)
+}
+
+fn close_building(client: TestClient) { skip_to("attacking", day * 2, client) }
+fn reach_weekend(client: TestClient) { skip_to("judged", day * 4, client) }
 
 // ## Accounts
 
@@ -80,5 +91,23 @@ test "a week with an impossible job or schedule is refused" {
     ] {
       expect lee.post("/weeks", plan).status() == 400
     }
+  })
+}
+
+test "a leader can change a week until building closes" {
+  with_server(() => {
+    lee = log_in("lee")
+    _ = lee.post("/weeks", sort_three)
+    _ = lee.post("/weeks", sort_three)
+    expect lee.put("/weeks/1", sort_three.replace(`"sort"`, `"middle"`)).status() == 200
+    expect lee.put("/weeks/3", sort_three).status() == 404
+    expect lee.get("/weeks").text_at("weeks.1.job.goal") == "middle"
+
+    close_building(lee)
+    later = sort_three.replace("03-03", "03-05")
+    expect lee.put("/weeks/1", later).text_at("error") == "building_closed"
+
+    move_clock(day * -2)
+    expect lee.put("/weeks/1", later).text_at("error") == "building_closed"
   })
 }

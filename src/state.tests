@@ -1,11 +1,18 @@
 // These tests break each rule in `State.rules` on purpose. The routes never do, so nothing else
 // would notice if a rule were weakened or removed.
 
+const early = Moment.epoch()
 const closes_at = Moment.from_seconds(1_000)
 const judging_at = Moment.from_seconds(2_000)
 
-fn new_week() -> Week {
-  Week { job: Job { tracks: 3, goal: :sort }, schedule: Schedule { closes_at, judging_at } }
+fn week_in(phase: Phase) -> Week {
+  Week { job: Job { tracks: 3, goal: :sort }, schedule: Schedule { closes_at, judging_at }, phase }
+}
+
+fn state_in(phase: Phase) -> State {
+  var state = State {}
+  state.weeks.put(1, week_in(phase))
+  state
 }
 
 // Returns whether the rules let `user_id` make this edit at the time `now`.
@@ -19,6 +26,21 @@ fn is_allowed(before: State, user_id: Str, now: Moment, make_edit: fn(edit State
 
 test "only a leader sets a week" {
   who = each("leader", "ann", "")
-  allowed = is_allowed(State {}, who, Moment.epoch(), state => state.weeks.put(1, new_week()))
+  allowed = is_allowed(State {}, who, early, state => state.weeks.put(1, week_in(:building)))
   expect allowed == (who == "leader")
+}
+
+test "only a leader changes a week's plan, and only until building closes" {
+  (who, phase) = (each("leader", "ann"), each(Phase.all))
+  var week = week_in(phase)
+  week.schedule = Schedule { closes_at, judging_at: judging_at + 1h }
+  allowed = is_allowed(state_in(phase), who, early, state => state.weeks.put(1, week))
+  expect allowed == (who == "leader" and phase == :building)
+}
+
+test "a week never goes back, skips a phase or disappears" {
+  (from, to) = (each(Phase.all), each(Phase.all))
+  allowed = is_allowed(state_in(from), "", judging_at, state => state.weeks.put(1, week_in(to)))
+  expect allowed == (0 <= Int(to) - Int(from) <= 1)
+  expect not is_allowed(state_in(from), "leader", early, state => state.weeks.remove(1))
 }

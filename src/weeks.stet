@@ -1,16 +1,22 @@
-// The routes by which a leader sets each week's job.
+// The routes by which a leader sets each week's job, and children read it.
 import error
 import json { Json }
-import server/http { Created, Reply, Request, Response, Staff }
+import server/http { Created, Reply, Request, Response, SignedIn, Staff }
 import server/verbs { Verbs }
 import ./job { Job }
 import ./schedule { Schedule }
-import ./state { database, Week }
+import ./state { database, Phase, State, Week }
 
-pub fn add_routes(edit router: http.Router<Text>) { router.write("POST /weeks", create) }
+pub fn add_routes(edit router: http.Router<Text>) {
+  router.read("GET /weeks", list)
+  router.read("GET /weeks/:number", show)
+  router.write("POST /weeks", create)
+  router.write("PUT /weeks/:number", replan)
+}
 
 data WeekResponse is Json {
   week: Int,
+  phase: Phase,
   job: Job,
   instructions: Text,
   closes_at: Moment,
@@ -20,11 +26,33 @@ data WeekResponse is Json {
 fn describe(number: Int, week: Week) -> WeekResponse {
   WeekResponse {
     week: number,
+    phase: week.phase,
     job: week.job,
     instructions: week.job.instructions(),
     closes_at: week.schedule.closes_at,
     judging_at: week.schedule.judging_at,
   }
+}
+
+pub const page_size = 100
+
+// `from` is the previous page's `next`.
+pub data Cursor is http.Query { from: Text = "" }
+
+data WeeksResponse { weeks: List<WeekResponse>, next: Text? }
+WeeksResponse is Json { writes_null = true }
+
+// The newest week comes first.
+fn list(_: SignedIn<Text>, request: Request, cursor: Cursor) -> WeeksResponse {
+  database.read(request, state => {
+    weeks = state.weeks.all().reversed()
+    page = weeks.page(cursor.from, page_size, (number, week) => describe(number, week))
+    WeeksResponse { weeks: page.items, next: page.next }
+  })
+}
+
+fn show(_: SignedIn<Text>, number: Int) -> WeekResponse {
+  describe(number, error.found(database.state().weeks.get(number)))
 }
 
 data Plan is Json { job: Job, closes_at: Moment, judging_at: Moment? }
@@ -45,4 +73,23 @@ fn create(leader: Staff<Text>, request: Request, plan: Plan) -> Response {
     state.weeks.insert(number, week)
     Created(describe(number, week)).respond()
   })
+}
+
+fn replan(leader: Staff<Text>, request: Request, number: Int, plan: Plan) -> Response {
+  database.write(request, leader, (state, tx) => {
+    _ = open_for_building(state, number, tx.now)
+    week = plan.to_week(tx.now)
+    state.weeks.put(number, week)
+    http.json_of(200, describe(number, week))
+  })
+}
+
+// Returns the week, or fails if building has closed.
+pub fn open_for_building(state: State, number: Int, now: Moment) -> Week {
+  week = error.found(state.weeks.get(number))
+  if not week.is_building(now) {
+    fail error.conflict("building has closed for this week", code: "building_closed")
+  }
+
+  week
 }
