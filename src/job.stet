@@ -32,3 +32,54 @@ pub fn Job.instructions(self) -> Text {
       "Bring the heaviest {count} of {@tracks} marbles to the right, in any order."
   }
 }
+
+// What each job asks of the row that leaves a machine.
+pub spec fn Job.is_met_by(self, row: [Int]) -> Bool {
+  match @goal {
+    :sort => every i in 0..row.size {
+      every j in i..row.size { row[i] <= row[j] }
+    }
+    :middle => is_split_at(row, row.size / 2) and is_split_at(row, row.size / 2 + 1)
+    :lightest(count) => is_split_at(row, count)
+    :heaviest(count) => is_split_at(row, row.size - count)
+  }
+}
+
+// None of the first `count` marbles is heavier than any of the rest.
+spec fn is_split_at(row: [Int], count: Int) -> Bool {
+  every i in 0..row.size {
+    every j in 0..row.size {
+      if i < count <= j { row[i] <= row[j] }
+    }
+  }
+}
+
+// Whether the marble at position i, from 0, has to be no heavier than the one at j, on its right.
+fn Job.orders(self, i: Int, j: Int) -> Bool {
+  match @goal {
+    :sort => true
+    :middle => i <= @tracks / 2 <= j
+    :lightest(count) => i < count <= j
+    :heaviest(count) => i < @tracks - count <= j
+  }
+}
+
+// Two tracks whose marbles are the wrong way around: the one on `left` is heavier.
+pub data Mistake is Json { left: Int, right: Int }
+
+// Returns none if the row is as the job asks.
+pub fn Job.find_mistake(self, row: [Int]) -> Mistake? {
+  require row.size == @tracks
+  claim (result is none) == @is_met_by(row)
+  claim if result is some(mistake) {
+    1 <= mistake.left < mistake.right <= row.size and row[mistake.left - 1] > row[mistake.right - 1]
+  }
+
+  for i in 0..row.size {
+    for j in i + 1..row.size {
+      if @orders(i, j) and row[i] > row[j] { return Mistake { left: i + 1, right: j + 1 } }
+    }
+  }
+
+  none
+}
