@@ -55,7 +55,7 @@ spec fn is_split_at(row: [Int], count: Int) -> Bool {
 }
 
 // Whether the marble at position i, from 0, has to be no heavier than the one at j, on its right.
-fn Job.orders(self, i: Int, j: Int) -> Bool {
+pub fn Job.orders(self, i: Int, j: Int) -> Bool {
   match @goal {
     :sort => true
     :middle => i <= @tracks / 2 <= j
