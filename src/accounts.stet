@@ -5,7 +5,7 @@ import json { Json }
 import server/http { Anyone, Created, NoLimit, Reply, Request, Response, SignedIn, Staff }
 import server/members { Members }
 import server/verbs { Verbs }
-import ./state { database, leader_role }
+import ./state { database, leader_role, State }
 
 pub fn add_routes(edit router: http.Router<Text>) {
   router.write("POST /logout", log_out)
@@ -18,6 +18,8 @@ pub fn add_routes(edit router: http.Router<Text>) {
     group.write("POST /children", enroll)
     group.write("PUT /children/:name/password", reset_password)
   })
+
+  members.on_removed(edit router, database, State.remove_member)
 }
 
 // server/members limits the guesses itself.

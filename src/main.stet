@@ -7,11 +7,17 @@ import server/auth
 import server/config
 import server/http
 import server/members
+import server/private_rows
 import server/saved_state
+import ./access
 import ./accounts
+import ./building
 import ./clockwork
 import ./state { database, leader_role }
 import ./weeks
+
+// Only these can look inside a private row, and each in access.stet has a claim about who may.
+claim never uses private_rows.read_as except [access.read_machine, state.State.rules]
 
 // The whole club is judged in one change, and fits on one ladder.
 const max_members = 500
@@ -19,6 +25,7 @@ const max_members = 500
 fn add_routes(edit router: http.Router<Text>) {
   accounts.add_routes(edit router)
   weeks.add_routes(edit router)
+  building.add_routes(edit router)
   clockwork.add_jobs(edit router)
   router.health("/healthz", () => true)
 }

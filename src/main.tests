@@ -25,6 +25,21 @@ fn enroll(leader: TestClient, name: Str) -> TestClient {
 // Building closes on Wednesday.
 const sort_three = `{"job":{"tracks":3,"goal":"sort"},"closes_at":"2027-03-03T09:00:00Z"}`
 
+const sound = `{"gates":[[1,2],[2,3],[1,2]]}`
+
+// It fails whenever the lightest marble starts on the right.
+const broken = `{"gates":[[1,2],[2,3]]}`
+
+// Sets week 1's job, and returns the leader, Ann with a broken machine, and Bo with a sound one.
+fn start_week() -> (TestClient, TestClient, TestClient) {
+  lee = log_in("lee")
+  (ann, bo) = (enroll(lee, "ann"), enroll(lee, "bo"))
+  expect lee.post("/weeks", sort_three).status() == 201
+  expect ann.put("/weeks/1/my-machine", broken).status() == 200
+  expect bo.put("/weeks/1/my-machine", sound).status() == 200
+  (lee, ann, bo)
+}
+
 // Moves the clock on, and waits for week 1 to reach this phase.
 fn skip_to(phase: Str, by: Duration, client: TestClient) {
   move_clock(by)
@@ -109,5 +124,53 @@ test "a leader can change a week until building closes" {
 
     move_clock(day * -2)
     expect lee.put("/weeks/1", later).text_at("error") == "building_closed"
+  })
+}
+
+// ## Building
+
+test "a machine is hidden from other children until building closes, and is then fixed" {
+  with_server(() => {
+    (lee, ann, bo) = start_week()
+    expect ann.get("/weeks/1/machines/ann").body == `{"size":2,"depth":2,"gates":[[1,2],[2,3]]}`
+    expect ann.get("/weeks/1/machines").body
+      == `{"machines":[{"builder":"ann","size":2,"depth":2}]}`
+    expect ann.get("/weeks/1/machines/bo").text_at("error") == "hidden"
+    expect lee.get("/weeks/1/machines").int_at("machines.size") == 2
+    expect lee.put("/weeks/1/my-machine", sound).status() == 403
+    expect lee.put("/weeks/1", sort_three.replace(":3", ":2")).text_at("error") == "has_machines"
+    expect lee.put("/weeks/1", sort_three.replace("T09", "T08")).status() == 200
+
+    close_building(ann)
+    expect ann.get("/weeks/1/machines/bo").json_at("gates") == "[[1,2],[2,3],[1,2]]"
+    expect ann.put("/weeks/1/my-machine", sound).text_at("error") == "building_closed"
+    expect bo.delete("/weeks/1/my-machine").text_at("error") == "building_closed"
+  })
+}
+
+test "a machine can be replaced or withdrawn, and one with a bad gate is refused" {
+  with_server(() => {
+    (_, ann, _) = start_week()
+    for gate in ["[0,1]", "[2,2]", "[2,1]", "[3,4]", "[1,2,3]", "[1,2],".repeat(200) + "[1,2]"] {
+      expect ann.put("/weeks/1/my-machine", "\{\"gates\":[{gate}]\}").status() == 400
+    }
+
+    expect ann.put("/weeks/2/my-machine", sound).status() == 404
+    expect ann.put("/weeks/1/my-machine", `{"gates":[]}`).int_at("depth") == 0
+    expect ann.delete("/weeks/1/my-machine").status() == 204
+    expect ann.delete("/weeks/1/my-machine").status() == 404
+    expect ann.get("/weeks/1/machines/ann").status() == 404
+  })
+}
+
+test "a removed child's machine is withdrawn while building is open" {
+  with_server(() => {
+    (lee, ann, _) = start_week()
+    expect ann.delete("/weeks/1/my-machine").status() == 204
+    expect lee.delete("/children/bo").status() == 204
+    expect becomes_true(
+      10s,
+      () => lee.put("/weeks/1", sort_three.replace(":3", ":2")).status() == 200,
+    )
   })
 }

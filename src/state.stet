@@ -1,7 +1,9 @@
 // The stored data, and the rules that every change to it follows.
+import server/private_rows { Private }
 import server/saved_state { Tx }
 import server/store
 import ./job { Job }
+import ./machine { fits, Gate }
 import ./schedule { Schedule }
 
 // Children have role 0.
@@ -30,8 +32,13 @@ pub WeekIndexes is store.Indexes<Int, Week> {
   }
 }
 
+pub data Machine { gates: List<Gate> }
+
 pub type State {
   // by number, from 1
+
+  // By week and builder.
+  pub machines: store.Table<(Int, Text), Private<Machine>> = store.Table(),
   pub weeks: store.Table<Int, Week, store.InMemory, WeekIndexes> = store.Table(),
 }
 
@@ -39,13 +46,30 @@ pub State is store.Tables
 
 pub const database = saved_state.Database<State>.new()
 
+// Whether building has closed for good in this week.
+pub fn State.has_closed(self, number: Int) -> Bool {
+  @weeks.get(number) is some(week) and week.phase != :building
+}
+
+// Withdraws a removed child's machines from the weeks that are still being built. The rest of their
+// rows hold no name, and stay so that nobody else's rank or points change. The library calls this
+// as that child.
+pub fn State.remove_member(edit self, edit tx: Tx, _member_id: Str) {
+  State { weeks: _, machines: _ } = self  // A new table won't compile until it's listed here.
+  for number in @weeks.all().keys() {
+    if @weeks.get(number) is some(week) and week.is_building(tx.now) {
+      @machines.remove((number, tx.user_id))
+    }
+  }
+}
+
 pub State is saved_state.Stored {
   keeps_members = true
 
   // This runs after every change, whichever route or job made it. If a rule is broken, nothing is
   // saved.
   fn rules(before: State, after: State, edit tx: Tx) {
-    State { weeks } = after  // A new table won't compile until it's listed here.
+    State { weeks, machines } = after  // A new table won't compile until it's listed here.
 
     set_by_leader = weeks.all_changes(before.weeks, (_, old_week, new_week) => {
       is_same_plan = old_week?.job == new_week?.job and old_week?.schedule == new_week?.schedule
@@ -64,5 +88,30 @@ pub State is saved_state.Stored {
     })
 
     tx.guard_rule("a week goes through its phases in order, and is never removed", in_order)
+
+    keeps_job = weeks.all_changes(before.weeks, (number, old_week, new_week) => {
+      old_week is none or old_week?.job == new_week?.job or machines.count_under(number) == 0
+    })
+
+    tx.guard_rule("a job doesn't change under its machines", keeps_job)
+
+    built_in_time = machines.all_changes(before.machines, ((number, builder), _, _) => {
+      builder == tx.user_id
+        and tx.role < leader_role
+        and before.weeks.get(number) is some(week)
+        and week.phase == :building
+        and tx.now < week.schedule.closes_at
+    })
+
+    tx.guard_rule("only its builder changes a machine, until building closes", built_in_time)
+
+    well_built = machines.all_changes(before.machines, ((number, builder), _, new_machine) => {
+      stored = new_machine else return true
+      stored.read(private_rows.read_as(builder)) is some(built)
+        and weeks.get(number) is some(week)
+        and fits(built.gates, week.job.tracks)
+    })
+
+    tx.guard_rule("a machine is its builder's, and fits its week's tracks", well_built)
   }
 }

@@ -15,6 +15,17 @@ fn state_in(phase: Phase) -> State {
   state
 }
 
+fn put_machine(edit state: State, builder: Str, right: Int = 2) {
+  state.machines.put((1, builder), Private(builder, Machine { gates: [Gate { left: 1, right }] }))
+}
+
+// Ann has built a machine, which only compares the first two tracks.
+fn with_machine(phase: Phase) -> State {
+  var state = state_in(phase)
+  put_machine(edit state, "ann")
+  state
+}
+
 // Returns whether the rules let `user_id` make this edit at the time `now`.
 fn is_allowed(before: State, user_id: Str, now: Moment, make_edit: fn(edit State)) -> Bool {
   role = if user_id == "leader" { leader_role } else { 0 }
@@ -43,4 +54,31 @@ test "a week never goes back, skips a phase or disappears" {
   allowed = is_allowed(state_in(from), "", judging_at, state => state.weeks.put(1, week_in(to)))
   expect allowed == (0 <= Int(to) - Int(from) <= 1)
   expect not is_allowed(state_in(from), "leader", early, state => state.weeks.remove(1))
+}
+
+test "only its builder changes a machine, and only until building closes" {
+  (who, phase, now) =
+    (each("ann", "bo", "leader", ""), each(Phase.all), each(closes_at - 1ms, closes_at))
+  expected = who == "ann" and phase == :building and now < closes_at
+  expect is_allowed(with_machine(phase), who, now, state => put_machine(edit state, "ann", 3))
+    == expected
+  expect is_allowed(with_machine(phase), who, now, state => state.machines.remove((1, "ann")))
+    == expected
+}
+
+test "a leader has no machine" {
+  expect not is_allowed(
+    state_in(:building),
+    "leader",
+    early,
+    state => put_machine(edit state, "leader"),
+  )
+}
+
+test "a machine and its job always fit" {
+  before = with_machine(:building)
+  expect not is_allowed(before, "ann", early, state => put_machine(edit state, "ann", 4))
+
+  week = Week { ..week_in(:building), job: Job { tracks: 2, goal: :sort } }
+  expect not is_allowed(before, "leader", early, state => state.weeks.put(1, week))
 }

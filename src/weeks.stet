@@ -77,8 +77,12 @@ fn create(leader: Staff<Text>, request: Request, plan: Plan) -> Response {
 
 fn replan(leader: Staff<Text>, request: Request, number: Int, plan: Plan) -> Response {
   database.write(request, leader, (state, tx) => {
-    _ = open_for_building(state, number, tx.now)
+    current = open_for_building(state, number, tx.now)
     week = plan.to_week(tx.now)
+    if week.job != current.job and state.machines.count_under(number) > 0 {
+      fail error.conflict("the job can't change once a machine is built", code: "has_machines")
+    }
+
     state.weeks.put(number, week)
     http.json_of(200, describe(number, week))
   })

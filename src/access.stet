@@ -1,0 +1,44 @@
+// Who may see and do what. Handlers look inside private rows only through these functions.
+import error
+import server/http
+import server/private_rows
+import server/saved_state { Tx }
+import ./state { leader_role, Machine, State }
+
+// Who is asking.
+pub check Viewer { id: Text, is_leader: Bool }
+
+pub fn viewer_for(caller: http.SignedIn<Text>) -> Viewer {
+  claim result.id == caller.id and result.is_leader == (caller.role >= leader_role)
+
+  Viewer { id: caller.id, is_leader: caller.role >= leader_role }
+}
+
+// Fails unless the change is made for a child. Leaders see the machines early, so they don't play.
+pub fn check_is_child(tx: Tx) {
+  if tx.role >= leader_role { fail error.forbidden("leaders don't play", code: "leader") }
+}
+
+pub fn Viewer.may_see_machine(self, state: State, number: Int, builder: Str) -> Bool {
+  @is_leader or @id == builder or state.has_closed(number)
+}
+
+// Returns none if there's no such machine, or the viewer may not see it.
+pub fn read_machine(state: State, viewer: Viewer, number: Int, builder: Str) -> Machine? {
+  claim if result is not none and not viewer.is_leader and viewer.id != builder {
+    state.weeks.row(number) is some(week) and week.phase != :building
+  }
+
+  if not viewer.may_see_machine(state, number, builder) { return none }
+  stored = try state.machines.get((number, builder))
+  stored.read(private_rows.read_as(builder))
+}
+
+// The refusal for a hidden machine doesn't tell whether it has been built.
+pub fn machine(state: State, viewer: Viewer, number: Int, builder: Str) -> Machine {
+  if not viewer.may_see_machine(state, number, builder) {
+    fail error.forbidden("other machines are hidden until building closes", code: "hidden")
+  }
+
+  error.found(read_machine(state, viewer, number, builder))
+}
