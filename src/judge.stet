@@ -9,7 +9,7 @@ spec fn is_pattern(marbles: [Int]) -> Bool {
   every weight in marbles { weight == light or weight == heavy }
 }
 
-spec fn row_out(gates: [Gate], marbles: [Int]) -> [Int] {
+pub spec fn row_out(gates: [Gate], marbles: [Int]) -> [Int] {
   range_list(0, marbles.size).map(i => weight_out(gates, marbles, i + 1))
 }
 
@@ -70,6 +70,8 @@ spec fn begins_with(marbles: [Int], start: [Int]) -> Bool {
 // Tries each pattern that begins with `start`.
 fn search(job: Job, gates: [Gate], start: [Int]) -> List<Int>? {
   proved require fits(gates, job.tracks), start.size <= job.tracks, is_pattern(start)
+  claim terminates
+  decreases job.tracks - start.size
   claim if result is some(marbles) {
     marbles.size == job.tracks and is_pattern(marbles) and not handles(job, gates, marbles)
   } else {

@@ -13,6 +13,7 @@ import ./access
 import ./accounts
 import ./building
 import ./clockwork
+import ./replays
 import ./state { database, leader_role }
 import ./weeks
 
@@ -26,6 +27,7 @@ fn add_routes(edit router: http.Router<Text>) {
   accounts.add_routes(edit router)
   weeks.add_routes(edit router)
   building.add_routes(edit router)
+  replays.add_routes(edit router)
   clockwork.add_jobs(edit router)
   router.health("/healthz", () => true)
 }

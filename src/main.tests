@@ -40,6 +40,8 @@ fn start_week() -> (TestClient, TestClient, TestClient) {
   (lee, ann, bo)
 }
 
+fn order(marbles: [Int]) -> Text { json.object().put("marbles", marbles).finish() }
+
 // Moves the clock on, and waits for week 1 to reach this phase.
 fn skip_to(phase: Str, by: Duration, client: TestClient) {
   move_clock(by)
@@ -172,5 +174,23 @@ test "a removed child's machine is withdrawn while building is open" {
       10s,
       () => lee.put("/weeks/1", sort_three.replace(":3", ":2")).status() == 200,
     )
+  })
+}
+
+// ## Replays
+
+test "a child can replay their own machine, gate by gate, but not a hidden one" {
+  with_server(() => {
+    (_, ann, bo) = start_week()
+    replay = ann.post("/weeks/1/machines/ann/replay", order([30, 20, 10]))
+    expect replay.json_at("steps.0") == `{"gate":[1,2],"swapped":true,"marbles":[20,30,10]}`
+    expect replay.json_at("end") == "[20,10,30]"
+    expect replay.json_at("mistake") == `{"left":1,"right":2}`
+    expect bo.post("/weeks/1/machines/bo/replay", order([3, 2, 1])).json_at("mistake") == "null"
+    expect bo.post("/weeks/1/machines/ann/replay", order([3, 2, 1])).status() == 403
+
+    for marbles in [order([]), order([1, 2]), order([1, 2, 3, 4]), order([1, -2, 3])] {
+      expect ann.post("/weeks/1/machines/ann/replay", marbles).status() == 400
+    }
   })
 }
