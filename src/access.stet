@@ -19,6 +19,12 @@ pub fn check_is_child(tx: Tx) {
   if tx.role >= leader_role { fail error.forbidden("leaders don't play", code: "leader") }
 }
 
+pub fn check_is_rival(tx: Tx, builder: Str) {
+  if builder == tx.user_id {
+    fail error.forbidden("you can replay your own machine, but not attack it", code: "own_machine")
+  }
+}
+
 pub fn Viewer.may_see_machine(self, state: State, number: Int, builder: Str) -> Bool {
   @is_leader or @id == builder or state.has_closed(number)
 }

@@ -68,6 +68,7 @@ spec fn begins_with(marbles: [Int], start: [Int]) -> Bool {
 }
 
 // Tries each pattern that begins with `start`.
+// allow(deep-input): each call adds a marble, and there are at most ten
 fn search(job: Job, gates: [Gate], start: [Int]) -> List<Int>? {
   proved require fits(gates, job.tracks), start.size <= job.tracks, is_pattern(start)
   claim terminates

@@ -11,6 +11,7 @@ import server/private_rows
 import server/saved_state
 import ./access
 import ./accounts
+import ./attacks
 import ./building
 import ./clockwork
 import ./replays
@@ -28,6 +29,7 @@ fn add_routes(edit router: http.Router<Text>) {
   weeks.add_routes(edit router)
   building.add_routes(edit router)
   replays.add_routes(edit router)
+  attacks.add_routes(edit router)
   clockwork.add_jobs(edit router)
   router.health("/healthz", () => true)
 }

@@ -1,6 +1,7 @@
 // These tests run the real server on a simulated network, disk and clock. Each begins on Monday
 // 2027-03-01, just after 09:00 UTC.
 import json
+import tasks
 import server/scenarios {
   Reply, TestClient, anonymous, as_user, becomes_true, day, kill, move_clock, start,
 }
@@ -41,6 +42,10 @@ fn start_week() -> (TestClient, TestClient, TestClient) {
 }
 
 fn order(marbles: [Int]) -> Text { json.object().put("marbles", marbles).finish() }
+
+fn attack(client: TestClient, builder: Str, marbles: [Int]) -> Reply {
+  client.post("/weeks/1/machines/{builder}/attacks", order(marbles))
+}
 
 // Moves the clock on, and waits for week 1 to reach this phase.
 fn skip_to(phase: Str, by: Duration, client: TestClient) {
@@ -192,5 +197,52 @@ test "a child can replay their own machine, gate by gate, but not a hidden one" 
     for marbles in [order([]), order([1, 2]), order([1, 2, 3, 4]), order([1, -2, 3])] {
       expect ann.post("/weeks/1/machines/ann/replay", marbles).status() == 400
     }
+  })
+}
+
+// ## Attacks
+
+fn scored(reply: Reply) -> Text { "{reply.text_at("outcome")} {reply.int_at("points")}" }
+
+test "a new defeat earns points, and the same attack again earns nothing" {
+  with_server(() => {
+    (lee, ann, bo) = start_week()
+    cy = enroll(lee, "cy")
+    close_building(bo)
+    expect scored(attack(bo, "ann", [1, 3, 2])) == "survived 0"
+    expect scored(attack(bo, "ann", [3, 2, 1])) == "defeated 10"
+    expect scored(attack(bo, "ann", [3, 2, 1])) == "repeat 0"
+    expect scored(attack(bo, "ANN", [500, 70, 0])) == "repeat 0"
+    expect scored(attack(bo, "ann", [2, 3, 1])) == "defeated 1"
+    expect scored(attack(cy, "ann", [3, 2, 1])) == "defeated 10"
+    expect scored(attack(ann, "bo", [3, 2, 1])) == "survived 0"
+    expect attack(bo, "ann", [3, 2, 1]).json_at("replay.end") == "[2,1,3]"
+  })
+}
+
+test "an attack needs a rival's machine, the right marbles and the right time" {
+  with_server(() => {
+    (lee, ann, bo) = start_week()
+    _ = enroll(lee, "cy")
+    expect attack(bo, "ann", [3, 2, 1]).text_at("error") == "still_building"
+
+    close_building(bo)
+    expect attack(ann, "ann", [3, 2, 1]).text_at("error") == "own_machine"
+    expect attack(lee, "ann", [3, 2, 1]).text_at("error") == "leader"
+    expect attack(bo, "cy", [3, 2, 1]).status() == 404
+    expect attack(bo, "nobody", [3, 2, 1]).status() == 404
+    expect attack(bo, "ann", [2, 1]).status() == 400
+
+    reach_weekend(bo)
+    expect attack(bo, "ann", [3, 2, 1]).text_at("error") == "attacks_ended"
+  })
+}
+
+test "when the same attack is sent several times at once, only one scores" {
+  with_server(() => {
+    (_, _, bo) = start_week()
+    close_building(bo)
+    replies = simulate(only: [], () => tasks.map_index(3, i => attack(bo, "ann", [3 + i, 2, 1])))
+    expect replies.map(reply => scored(reply)).sorted() == ["defeated 10", "repeat 0", "repeat 0"]
   })
 }

@@ -3,8 +3,10 @@ import server/private_rows { Private }
 import server/saved_state { Tx }
 import server/store
 import ./job { Job }
+import ./judge
 import ./machine { fits, Gate }
 import ./schedule { Schedule }
+import ./shape { Shape, shape_of }
 
 // Children have role 0.
 pub const leader_role = 1
@@ -34,11 +36,18 @@ pub WeekIndexes is store.Indexes<Int, Week> {
 
 pub data Machine { gates: List<Gate> }
 
+// An attack that worked. Those that didn't aren't saved.
+pub data Defeat { marbles: List<Int>, points: Size }
+
+// The week, the builder, the attacker and the shape of the order, so an attack has only one row.
+pub type DefeatKey = (Int, Text, Text, Shape)
+
 pub type State {
   // by number, from 1
 
   // By week and builder.
   pub machines: store.Table<(Int, Text), Private<Machine>> = store.Table(),
+  pub defeats: store.Table<DefeatKey, Private<Defeat>> = store.Table(),
   pub weeks: store.Table<Int, Week, store.InMemory, WeekIndexes> = store.Table(),
 }
 
@@ -55,7 +64,8 @@ pub fn State.has_closed(self, number: Int) -> Bool {
 // rows hold no name, and stay so that nobody else's rank or points change. The library calls this
 // as that child.
 pub fn State.remove_member(edit self, edit tx: Tx, _member_id: Str) {
-  State { weeks: _, machines: _ } = self  // A new table won't compile until it's listed here.
+  // A new table won't compile until it's listed here.
+  State { weeks: _, machines: _, defeats: _ } = self
   for number in @weeks.all().keys() {
     if @weeks.get(number) is some(week) and week.is_building(tx.now) {
       @machines.remove((number, tx.user_id))
@@ -69,7 +79,7 @@ pub State is saved_state.Stored {
   // This runs after every change, whichever route or job made it. If a rule is broken, nothing is
   // saved.
   fn rules(before: State, after: State, edit tx: Tx) {
-    State { weeks, machines } = after  // A new table won't compile until it's listed here.
+    State { weeks, machines, defeats } = after  // A new table won't compile until it's listed here.
 
     set_by_leader = weeks.all_changes(before.weeks, (_, old_week, new_week) => {
       is_same_plan = old_week?.job == new_week?.job and old_week?.schedule == new_week?.schedule
@@ -113,5 +123,31 @@ pub State is saved_state.Stored {
     })
 
     tx.guard_rule("a machine is its builder's, and fits its week's tracks", well_built)
+
+    scored_once = defeats.all_old_rows(before.defeats, _ => false)
+    tx.guard_rule("an attack that has scored is never scored again, or lost", scored_once)
+
+    sent_in_time = defeats.all_changes(before.defeats, ((number, builder, attacker, _), _, _) => {
+      attacker == tx.user_id
+        and attacker != builder
+        and tx.role < leader_role
+        and before.weeks.get(number) is some(week)
+        and week.phase == :attacking
+        and tx.now < week.schedule.judging_at
+    })
+
+    tx.guard_rule("a child attacks only a rival, and only while attacks are open", sent_in_time)
+
+    is_real = defeats.all_changes(before.defeats, ((number, builder, attacker, shape), _, row) => {
+      defeat = row?.read(private_rows.read_as(attacker)) else return false
+      stored = machines.get((number, builder)) else return false
+      built = stored.read(private_rows.read_as(builder)) else return false
+      weeks.get(number) is some(week)
+        and defeat.marbles.size == week.job.tracks
+        and shape == shape_of(defeat.marbles)
+        and judge.is_defeated_by(week.job, built.gates, defeat.marbles)
+    })
+
+    tx.guard_rule("a saved attack defeats its machine, and is kept under its shape", is_real)
   }
 }

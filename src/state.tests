@@ -82,3 +82,35 @@ test "a machine and its job always fit" {
   week = Week { ..week_in(:building), job: Job { tracks: 2, goal: :sort } }
   expect not is_allowed(before, "leader", early, state => state.weeks.put(1, week))
 }
+
+fn put_defeat(edit state: State, attacker: Str, marbles: [Int], kept_as: [Int]) {
+  defeat = Defeat { marbles: copy marbles, points: 10 }
+  state.defeats.put((1, "ann", attacker, shape_of(kept_as)), Private(attacker, defeat))
+}
+
+test "a child attacks only a rival, for themselves, and only while attacks are open" {
+  (who, attacker) = (each("ann", "bo", "leader"), each("ann", "bo", "leader"))
+  (phase, now) = (each(Phase.all), each(judging_at - 1ms, judging_at))
+  allowed = is_allowed(with_machine(phase), who, now, state => {
+    put_defeat(edit state, attacker, [3, 2, 1], [3, 2, 1])
+  })
+
+  expect allowed == (who == "bo" and attacker == "bo" and phase == :attacking and now < judging_at)
+}
+
+test "a saved attack is a real defeat, and is saved once" {
+  var before = with_machine(:attacking)
+  put_defeat(edit before, "bo", [3, 2, 1], [3, 2, 1])
+  (marbles, kept_as) = each(
+    ([2, 1, 3], [2, 1, 3]),  // The machine sorts this.
+    ([6, 4, 2], [3, 2, 1]),  // This has been sent.
+    ([6, 4, 2], [2, 3, 1]),  // So has this, under another key.
+  )
+
+  expect not is_allowed(
+    before,
+    "bo",
+    closes_at,
+    state => put_defeat(edit state, "bo", marbles, kept_as),
+  )
+}
