@@ -1,0 +1,93 @@
+// Judges all of a week's machines, and ranks the sound ones.
+import ./job { Job }
+import ./judge { handles }
+import ./machine { fits, Gate }
+
+pub data Measure { size: Int, depth: Int }
+
+// `marbles` is an order that defeats the machine.
+pub type Finding = sound(rank: Int) | unsound(marbles: List<Int>)
+
+pub data Verdict { measure: Measure, finding: Finding }
+
+fn Measure.beats(self, other: Measure) -> Bool { (@size, @depth) < (other.size, other.depth) }
+
+// Equal machines share a rank, and the next one skips as many, as in 1, 1, 3.
+fn rank_among(sound: [Measure], measure: Measure) -> Int {
+  1 + sound.count(other => other.beats(measure))
+}
+
+spec fn is_true_of(verdict: Verdict, job: Job, gates: [Gate]) -> Bool {
+  verdict.measure.size == gates.size and match verdict.finding {
+    :sound(_) => every marbles: List<Int> {
+      if marbles.size == job.tracks { handles(job, gates, marbles) }
+    }
+    :unsound(marbles) => marbles.size == job.tracks and not handles(job, gates, marbles)
+  }
+}
+
+// A smaller machine ranks ahead, then a shallower one, and equals tie.
+spec fn are_ranked_fairly(a: Verdict, b: Verdict) -> Bool {
+  :sound(rank) = a.finding else return true
+  :sound(other_rank) = b.finding else return true
+  is_better = a.measure.size < b.measure.size
+    or (a.measure.size == b.measure.size and a.measure.depth < b.measure.depth)
+  (rank < other_rank) == is_better
+}
+
+// Returns a verdict for each machine, in the same order.
+pub fn judge_all(job: Job, machines: [List<Gate>]) -> List<Verdict> {
+  require machines.all(gates => fits(gates, job.tracks))
+  claim result.size == machines.size
+  claim every i in 0..machines.size { is_true_of(result[i], job, machines[i]) }
+  claim every a in result {
+    every b in result { are_ranked_fairly(a, b) }
+  }
+
+  var tested = List<Tested>()
+  for done, gates in machines {
+    invariant tested.size == done
+    invariant every i in 0..done { is_true_of(tested[i].verdict([]), job, machines[i]) }
+
+    measure = Measure { size: gates.size, depth: machine.depth(gates) }
+    tested.push(Tested { measure, failure: judge.find_failure(job, gates) })
+  }
+
+  rank_all(tested)
+}
+
+data Tested { measure: Measure, failure: List<Int>? }
+
+fn Tested.verdict(self, sound: [Measure]) -> Verdict {
+  finding: Finding = match @failure {
+    none => :sound(rank_among(sound, @measure))
+    some(marbles) => :unsound(marbles)
+  }
+
+  Verdict { measure: @measure, finding }
+}
+
+fn rank_all(tested: [Tested]) -> List<Verdict> {
+  claim every a in result {
+    every b in result { are_ranked_fairly(a, b) }
+  }
+
+  sound = tested.filter(entry => entry.failure is none).map(entry => entry.measure)
+  prove every a in sound {
+    every b in sound { (rank_among(sound, a) < rank_among(sound, b)) == a.beats(b) }
+  } by {
+    fewer_beat_the_better(sound, a, b)
+    fewer_beat_the_better(sound, b, a)
+  }
+
+  tested.map(entry => entry.verdict(sound))
+}
+
+proof fn fewer_beat_the_better(sound: [Measure], a: Measure, b: Measure) {
+  spec beat_a = sound.count(other => other.beats(a))
+  spec beat_b = sound.count(other => other.beats(b))
+  claim if not b.beats(a) { beat_a <= beat_b }
+  claim if a.beats(b) and sound.has(a) { beat_a < beat_b }
+
+  if sound.size > 0 { fewer_beat_the_better(sound[..sound.size - 1], a, b) }
+}
