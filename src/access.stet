@@ -40,6 +40,17 @@ pub fn read_machine(state: State, viewer: Viewer, number: Int, builder: Str) -> 
   stored.read(private_rows.read_as(builder))
 }
 
+// For the judging, which no viewer asks for. Returns none until building has closed.
+pub fn read_revealed(state: State, number: Int, builder: Str) -> Machine? {
+  claim if result is not none {
+    state.weeks.row(number) is some(week) and week.phase != :building
+  }
+
+  if not state.has_closed(number) { return none }
+  stored = try state.machines.get((number, builder))
+  stored.read(private_rows.read_as(builder))
+}
+
 // The refusal for a hidden machine doesn't tell whether it has been built.
 pub fn machine(state: State, viewer: Viewer, number: Int, builder: Str) -> Machine {
   if not viewer.may_see_machine(state, number, builder) {

@@ -2,7 +2,11 @@
 import server/http
 import server/jobs
 import server/saved_state { Tx }
-import ./state { database, State }
+import ./access
+import ./job { Job }
+import ./points
+import ./ranking
+import ./state { Award, database, State }
 
 pub fn add_jobs(edit router: http.Router<Text>) {
   router.background(() => jobs.when_due(database, s => s.weeks.times(it => it.deadline), advance))
@@ -13,9 +17,23 @@ fn advance(edit state: State, edit _tx: Tx, number: Int) {
   var week = state.weeks.get(number) else panic("a week that's due is there")
   match week.phase {
     :building => week.phase = :attacking
-    :attacking => week.phase = :judged
+    :attacking => {
+      judge_week(edit state, number, week.job)
+      week.phase = :judged
+    }
     :judged => panic("a week that's been judged is never due")
   }
 
   state.weeks.put(number, week)
+}
+
+fn judge_week(edit state: State, number: Int, job: Job) {
+  keys = state.machines.all().under(number).keys()
+  machines = keys.map(((_, builder)) => {
+    (access.read_revealed(state, number, builder) else panic("building has closed")).gates
+  })
+
+  for at, verdict in ranking.judge_all(job, machines) {
+    state.awards.insert(keys[at], Award { verdict, points: points.for_machine(verdict.finding) })
+  }
 }

@@ -15,11 +15,16 @@ import ./attacks
 import ./building
 import ./clockwork
 import ./replays
+import ./results
 import ./state { database, leader_role }
 import ./weeks
 
 // Only these can look inside a private row, and each in access.stet has a claim about who may.
-claim never uses private_rows.read_as except [access.read_machine, state.State.rules]
+claim never uses private_rows.read_as except [
+  access.read_machine,
+  access.read_revealed,
+  state.State.rules,
+]
 
 // The whole club is judged in one change, and fits on one ladder.
 const max_members = 500
@@ -30,6 +35,7 @@ fn add_routes(edit router: http.Router<Text>) {
   building.add_routes(edit router)
   replays.add_routes(edit router)
   attacks.add_routes(edit router)
+  results.add_routes(edit router)
   clockwork.add_jobs(edit router)
   router.health("/healthz", () => true)
 }

@@ -246,3 +246,46 @@ test "when the same attack is sent several times at once, only one scores" {
     expect replies.map(reply => scored(reply)).sorted() == ["defeated 10", "repeat 0", "repeat 0"]
   })
 }
+
+// ## The weekend
+
+test "sound machines are ranked, and each failure comes with an order that shows it" {
+  with_server(() => {
+    (lee, ann, _) = start_week()
+    _ = enroll(lee, "cy").put("/weeks/1/my-machine", sound)
+    _ = enroll(lee, "di").put("/weeks/1/my-machine", sound.replace("[[", "[[1,3],["))
+    close_building(ann)
+    expect ann.get("/weeks/1/results").text_at("error") == "not_judged"
+
+    reach_weekend(ann)
+    results = ann.get("/weeks/1/results")
+    expect results.json_at("sound.0") == `{"rank":1,"builder":"bo","size":3,"depth":3,"points":80}`
+    expect results.json_at("sound.1") == `{"rank":1,"builder":"cy","size":3,"depth":3,"points":80}`
+    expect results.json_at("sound.2") == `{"rank":3,"builder":"di","size":4,"depth":4,"points":60}`
+    expect results.json_at("unsound")
+      == `[{"builder":"ann","size":2,"depth":2,"defeated_by":[9,9,1]}]`
+    expect ann.post("/weeks/1/machines/ann/replay", order([9, 9, 1])).json_at("end") == "[9,1,9]"
+  })
+}
+
+test "a child who leaves after building closes keeps their place, without their name" {
+  with_server(() => {
+    (lee, ann, _) = start_week()
+    close_building(ann)
+    expect lee.delete("/children/bo").status() == 204
+    _ = enroll(lee, "bo")  // another child of the same name
+    reach_weekend(ann)
+    expect ann.get("/weeks/1/results").json_at("sound.0.builder") == "null"
+    expect ann.get("/weeks/1/machines/bo").status() == 404
+  })
+}
+
+test "a server that was down all week judges as soon as it's back" {
+  with_server(() => {
+    (_, ann, _) = start_week()
+    kill()
+    move_clock(day * 8)
+    start([])
+    expect becomes_true(10s, () => ann.get("/weeks/1/results").status() == 200)
+  })
+}

@@ -5,6 +5,7 @@ import server/store
 import ./job { Job }
 import ./judge
 import ./machine { fits, Gate }
+import ./ranking { Verdict }
 import ./schedule { Schedule }
 import ./shape { Shape, shape_of }
 
@@ -42,12 +43,16 @@ pub data Defeat { marbles: List<Int>, points: Size }
 // The week, the builder, the attacker and the shape of the order, so an attack has only one row.
 pub type DefeatKey = (Int, Text, Text, Shape)
 
+// How a machine did on the weekend.
+pub data Award { verdict: Verdict, points: Size }
+
 pub type State {
   // by number, from 1
 
   // By week and builder.
   pub machines: store.Table<(Int, Text), Private<Machine>> = store.Table(),
   pub defeats: store.Table<DefeatKey, Private<Defeat>> = store.Table(),
+  pub awards: store.Table<(Int, Text), Award> = store.Table(),  // by week and builder
   pub weeks: store.Table<Int, Week, store.InMemory, WeekIndexes> = store.Table(),
 }
 
@@ -65,7 +70,7 @@ pub fn State.has_closed(self, number: Int) -> Bool {
 // as that child.
 pub fn State.remove_member(edit self, edit tx: Tx, _member_id: Str) {
   // A new table won't compile until it's listed here.
-  State { weeks: _, machines: _, defeats: _ } = self
+  State { weeks: _, machines: _, defeats: _, awards: _ } = self
   for number in @weeks.all().keys() {
     if @weeks.get(number) is some(week) and week.is_building(tx.now) {
       @machines.remove((number, tx.user_id))
@@ -79,7 +84,8 @@ pub State is saved_state.Stored {
   // This runs after every change, whichever route or job made it. If a rule is broken, nothing is
   // saved.
   fn rules(before: State, after: State, edit tx: Tx) {
-    State { weeks, machines, defeats } = after  // A new table won't compile until it's listed here.
+    // A new table won't compile until it's listed here.
+    State { weeks, machines, defeats, awards } = after
 
     set_by_leader = weeks.all_changes(before.weeks, (_, old_week, new_week) => {
       is_same_plan = old_week?.job == new_week?.job and old_week?.schedule == new_week?.schedule
@@ -149,5 +155,20 @@ pub State is saved_state.Stored {
     })
 
     tx.guard_rule("a saved attack defeats its machine, and is kept under its shape", is_real)
+
+    are_final = awards.all_changes(before.awards, ((number, _), old_award, _) => {
+      old_award is none
+        and before.weeks.get(number)?.phase == :attacking
+        and weeks.get(number)?.phase == :judged
+    })
+
+    tx.guard_rule("results are saved only as their week is judged, and are final", are_final)
+
+    all_judged = weeks.all_changes(before.weeks, (number, _, new_week) => {
+      new_week?.phase != :judged
+        or machines.all().under(number).keys() == awards.all().under(number).keys()
+    })
+
+    tx.guard_rule("each machine of a judged week has a result", all_judged)
   }
 }

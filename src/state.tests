@@ -1,5 +1,6 @@
 // These tests break each rule in `State.rules` on purpose. The routes never do, so nothing else
 // would notice if a rule were weakened or removed.
+import ./ranking
 
 const early = Moment.epoch()
 const closes_at = Moment.from_seconds(1_000)
@@ -113,4 +114,26 @@ test "a saved attack is a real defeat, and is saved once" {
     closes_at,
     state => put_defeat(edit state, "bo", marbles, kept_as),
   )
+}
+
+fn put_award(edit state: State, rank: Int) {
+  verdict = Verdict { measure: ranking.Measure { size: 1, depth: 1 }, finding: :sound(rank) }
+  state.awards.put((1, "ann"), Award { verdict, points: 50 })
+}
+
+test "results are saved together with the end of the week" {
+  (saves_result, ends_week) = (each(false, true), each(false, true))
+  allowed = is_allowed(with_machine(:attacking), "", judging_at, state => {
+    if saves_result { put_award(edit state, 1) }
+    if ends_week { state.weeks.put(1, week_in(:judged)) }
+  })
+
+  expect allowed == (saves_result == ends_week)
+}
+
+test "results are final" {
+  var before = with_machine(:judged)
+  put_award(edit before, 2)
+  expect not is_allowed(before, "leader", judging_at, state => put_award(edit state, 1))
+  expect not is_allowed(before, "ann", judging_at, state => state.awards.remove((1, "ann")))
 }
