@@ -14,6 +14,7 @@ import ./accounts
 import ./attacks
 import ./building
 import ./clockwork
+import ./ladder
 import ./replays
 import ./results
 import ./state { database, leader_role }
@@ -36,6 +37,7 @@ fn add_routes(edit router: http.Router<Text>) {
   replays.add_routes(edit router)
   attacks.add_routes(edit router)
   results.add_routes(edit router)
+  ladder.add_routes(edit router)
   clockwork.add_jobs(edit router)
   router.health("/healthz", () => true)
 }

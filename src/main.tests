@@ -289,3 +289,38 @@ test "a server that was down all week judges as soon as it's back" {
     expect becomes_true(10s, () => ann.get("/weeks/1/results").status() == 200)
   })
 }
+
+// ## The ladder
+
+fn ladder_of(client: TestClient) -> List<Text> {
+  reply = client.get("/ladder")
+  List.filled_by(reply.int_at("ladder.size"), i => {
+    rung = "ladder.{i}"
+    "{reply.int_at("{rung}.place")}. {reply.text_at("{rung}.name")} {reply.int_at("{rung}.points")}"
+  })
+}
+
+test "the ladder adds up attacks and machines over the weeks, and ties share a place" {
+  with_server(() => {
+    (lee, ann, bo) = start_week()
+    cy = enroll(lee, "cy")
+    close_building(ann)
+    for attacker in [bo, cy, cy] { _ = attack(attacker, "ann", [3, 2, 1]) }
+    expect ladder_of(ann) == ["1. bo 10", "1. cy 10", "3. ann 0"]
+
+    reach_weekend(ann)
+    _ = lee.post("/weeks", sort_three.replace("03-03", "03-08"))
+    for builder in [ann, cy] { _ = builder.put("/weeks/2/my-machine", broken) }
+    move_clock(day * 2)
+    expect becomes_true(10s, () => ann.get("/weeks/2").text_at("phase") == "attacking")
+    for builder in ["ann", "cy"] {
+      _ = bo.post("/weeks/2/machines/{builder}/attacks", order([3, 2, 1]))
+    }
+
+    expect lee.delete("/children/ann").status() == 204
+    kill()
+    start([])
+    expect ladder_of(bo) == ["1. bo 110", "2. cy 10"]
+    expect bo.get("/ladder").int_at("ladder.0.from_machines") == 80
+  })
+}

@@ -43,16 +43,36 @@ pub data Defeat { marbles: List<Int>, points: Size }
 // The week, the builder, the attacker and the shape of the order, so an attack has only one row.
 pub type DefeatKey = (Int, Text, Text, Shape)
 
+// The points that each attacker has earned.
+pub data DefeatIndexes { points: store.Index<Text> }
+
+pub DefeatIndexes is store.Indexes<DefeatKey, Private<Defeat>> {
+  fn add_keys(edit self, _key: DefeatKey, stored: Private<Defeat>) {
+    @points.add_amount(stored.owner, stored.read_for_index(@points).points)
+  }
+}
+
 // How a machine did on the weekend.
 pub data Award { verdict: Verdict, points: Size }
+
+// The points that each builder has earned.
+pub data AwardIndexes { points: store.Index<Text> }
+
+pub AwardIndexes is store.Indexes<(Int, Text), Award> {
+  fn add_keys(edit self, key: (Int, Text), award: Award) { @points.add_amount(key.1, award.points) }
+}
 
 pub type State {
   // by number, from 1
 
   // By week and builder.
   pub machines: store.Table<(Int, Text), Private<Machine>> = store.Table(),
-  pub defeats: store.Table<DefeatKey, Private<Defeat>> = store.Table(),
-  pub awards: store.Table<(Int, Text), Award> = store.Table(),  // by week and builder
+
+  pub defeats: store.Table<DefeatKey, Private<Defeat>, store.InMemory, DefeatIndexes> =
+    store.Table(),
+
+  // By week and builder.
+  pub awards: store.Table<(Int, Text), Award, store.InMemory, AwardIndexes> = store.Table(),
   pub weeks: store.Table<Int, Week, store.InMemory, WeekIndexes> = store.Table(),
 }
 
