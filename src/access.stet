@@ -1,9 +1,9 @@
 // Who may see and do what. Handlers look inside private rows only through these functions.
 import error
 import server/http
-import server/private_rows
+import server/private_rows { Private }
 import server/saved_state { Tx }
-import ./state { leader_role, Machine, State }
+import ./state { Defeat, leader_role, Machine, State, Week }
 
 // Who is asking.
 pub check Viewer { id: Text, is_leader: Bool }
@@ -58,4 +58,14 @@ pub fn machine(state: State, viewer: Viewer, number: Int, builder: Str) -> Machi
   }
 
   error.found(read_machine(state, viewer, number, builder))
+}
+
+// Until the judging, an attack is shown only to its sender and to leaders. Anyone else could copy
+// it for points, or pass it to a friend.
+pub fn read_defeat(viewer: Viewer, week: Week, stored: Private<Defeat>) -> Defeat? {
+  claim (result is not none)
+    == (stored.owner == viewer.id or viewer.is_leader or week.phase == :judged)
+
+  sees_all = viewer.is_leader or week.phase == :judged
+  stored.read(private_rows.read_as(if sees_all { stored.owner } else { viewer.id }))
 }

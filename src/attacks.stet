@@ -13,9 +13,11 @@ import ./points
 import ./replays { Order, Replay }
 import ./shape { shape_of }
 import ./state { database, Defeat, DefeatKey, State, Week }
+import ./weeks { Cursor, page_size }
 
 pub fn add_routes(edit router: http.Router<Text>) {
   router.write("POST /weeks/:number/machines/:builder/attacks", attack)
+  router.read("GET /weeks/:number/machines/:builder/defeats", list_defeats)
 }
 
 // For one child and one machine. Ten marbles have millions of orders, and each defeat is saved.
@@ -101,5 +103,34 @@ fn attack(
     scored = score(edit state, tx.user_id, target, order.marbles)
     replay = replays.replay_of(job, target.gates, order.marbles)
     http.json_of(200, AttackResponse { outcome: scored.outcome, points: scored.points, replay })
+  })
+}
+
+// `attacker` is none for a child who has left the club.
+data DefeatResponse { attacker: Text?, marbles: List<Int>, points: Int }
+data DefeatsResponse { defeats: List<DefeatResponse>, next: Text? }
+DefeatResponse is Json { writes_null = true }
+DefeatsResponse is Json { writes_null = true }
+
+// Lists the defeats of one machine that the caller may see.
+fn list_defeats(
+  caller: SignedIn<Text>,
+  request: Request,
+  number: Int,
+  builder: Str,
+  cursor: Cursor,
+) -> DefeatsResponse {
+  club = database.members()
+  builder_id = accounts.id_of(club, builder)
+  database.read(request, state => {
+    (viewer, week) = (access.viewer_for(caller), error.found(state.weeks.get(number)))
+    _ = access.machine(state, viewer, number, builder_id)
+    rows = state.defeats.all().under((number, builder_id))
+    page = rows.page(cursor.from, page_size, (_, stored) => {
+      Defeat { marbles, points: earned } = try access.read_defeat(viewer, week, stored)
+      DefeatResponse { attacker: club.get(stored.owner)?.name, marbles, points: earned }
+    })
+
+    DefeatsResponse { defeats: page.items, next: page.next }
   })
 }

@@ -22,6 +22,7 @@ import ./weeks
 
 // Only these can look inside a private row, and each in access.stet has a claim about who may.
 claim never uses private_rows.read_as except [
+  access.read_defeat,
   access.read_machine,
   access.read_revealed,
   state.State.rules,

@@ -247,6 +247,21 @@ test "when the same attack is sent several times at once, only one scores" {
   })
 }
 
+test "an attack can't be copied, since other children only see it after the judging" {
+  with_server(() => {
+    (lee, ann, bo) = start_week()
+    close_building(bo)
+    _ = attack(bo, "ann", [30, 20, 10])
+    (path, found) =
+      ("/weeks/1/machines/ann/defeats", `[{"attacker":"bo","marbles":[30,20,10],"points":10}]`)
+    expect bo.get(path).json_at("defeats") == found and lee.get(path).json_at("defeats") == found
+    expect ann.get(path).body == `{"defeats":[],"next":null}`
+
+    reach_weekend(ann)
+    expect ann.get(path).json_at("defeats") == found
+  })
+}
+
 // ## The weekend
 
 test "sound machines are ranked, and each failure comes with an order that shows it" {
