@@ -34,6 +34,8 @@ fn judge_week(edit state: State, number: Int, job: Job) {
   })
 
   for at, verdict in ranking.judge_all(job, machines) {
+    invariant every i in 0..at { state.awards.row(keys[i]) is not none }
+
     state.awards.insert(keys[at], Award { verdict, points: points.for_machine(verdict.finding) })
   }
 }

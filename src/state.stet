@@ -63,7 +63,8 @@ pub AwardIndexes is store.Indexes<(Int, Text), Award> {
 }
 
 pub type State {
-  // by number, from 1
+  // By number, from 1.
+  pub weeks: store.Table<Int, Week, store.InMemory, WeekIndexes> = store.Table(),
 
   // By week and builder.
   pub machines: store.Table<(Int, Text), Private<Machine>> = store.Table(),
@@ -73,7 +74,6 @@ pub type State {
 
   // By week and builder.
   pub awards: store.Table<(Int, Text), Award, store.InMemory, AwardIndexes> = store.Table(),
-  pub weeks: store.Table<Int, Week, store.InMemory, WeekIndexes> = store.Table(),
 }
 
 pub State is store.Tables
@@ -112,7 +112,9 @@ pub State is saved_state.Stored {
       is_same_plan or (tx.role >= leader_role and (old_week?.phase else :building) == :building)
     })
 
-    tx.guard_rule("only a leader plans a week, and only until building closes", set_by_leader)
+    kept_set_by_leader =
+      tx.keeps_rule("only a leader plans a week, and only until building closes", set_by_leader)
+    proved require kept_set_by_leader
 
     in_order = weeks.all_changes(before.weeks, (_, old_week, new_week) => {
       match (old_week?.phase, new_week?.phase) {
@@ -123,35 +125,44 @@ pub State is saved_state.Stored {
       }
     })
 
-    tx.guard_rule("a week goes through its phases in order, and is never removed", in_order)
+    kept_in_order =
+      tx.keeps_rule("a week goes through its phases in order, and is never removed", in_order)
+    proved require kept_in_order
 
-    keeps_job = weeks.all_changes(before.weeks, (number, old_week, new_week) => {
+    same_job = weeks.all_changes(before.weeks, (number, old_week, new_week) => {
       old_week is none or old_week?.job == new_week?.job or machines.count_under(number) == 0
     })
 
-    tx.guard_rule("a job doesn't change under its machines", keeps_job)
+    kept_same_job = tx.keeps_rule("a job doesn't change under its machines", same_job)
+    proved require kept_same_job
 
     built_in_time = machines.all_changes(before.machines, ((number, builder), _, _) => {
       builder == tx.user_id
-        and tx.role < leader_role
         and before.weeks.get(number) is some(week)
         and week.phase == :building
         and tx.now < week.schedule.closes_at
     })
 
-    tx.guard_rule("only its builder changes a machine, until building closes", built_in_time)
+    kept_built_in_time =
+      tx.keeps_rule("only its builder changes a machine, until building closes", built_in_time)
+    proved require kept_built_in_time
 
     well_built = machines.all_changes(before.machines, ((number, builder), _, new_machine) => {
       stored = new_machine else return true
-      stored.read(private_rows.read_as(builder)) is some(built)
+      tx.role < leader_role
+        and stored.read(private_rows.read_as(builder)) is some(built)
         and weeks.get(number) is some(week)
         and fits(built.gates, week.job.tracks)
     })
 
-    tx.guard_rule("a machine is its builder's, and fits its week's tracks", well_built)
+    kept_well_built =
+      tx.keeps_rule("a machine is a child's own, and fits its week's tracks", well_built)
+    proved require kept_well_built
 
     scored_once = defeats.all_old_rows(before.defeats, _ => false)
-    tx.guard_rule("an attack that has scored is never scored again, or lost", scored_once)
+    kept_scored_once =
+      tx.keeps_rule("an attack that has scored is never scored again, or lost", scored_once)
+    proved require kept_scored_once
 
     sent_in_time = defeats.all_changes(before.defeats, ((number, builder, attacker, _), _, _) => {
       attacker == tx.user_id
@@ -162,7 +173,9 @@ pub State is saved_state.Stored {
         and tx.now < week.schedule.judging_at
     })
 
-    tx.guard_rule("a child attacks only a rival, and only while attacks are open", sent_in_time)
+    kept_sent_in_time =
+      tx.keeps_rule("a child attacks only a rival, and only while attacks are open", sent_in_time)
+    proved require kept_sent_in_time
 
     is_real = defeats.all_changes(before.defeats, ((number, builder, attacker, shape), _, row) => {
       defeat = row?.read(private_rows.read_as(attacker)) else return false
@@ -174,7 +187,9 @@ pub State is saved_state.Stored {
         and judge.is_defeated_by(week.job, built.gates, defeat.marbles)
     })
 
-    tx.guard_rule("a saved attack defeats its machine, and is kept under its shape", is_real)
+    kept_is_real =
+      tx.keeps_rule("a saved attack defeats its machine, and is kept under its shape", is_real)
+    proved require kept_is_real
 
     are_final = awards.all_changes(before.awards, ((number, _), old_award, _) => {
       old_award is none
@@ -182,13 +197,15 @@ pub State is saved_state.Stored {
         and weeks.get(number)?.phase == :judged
     })
 
-    tx.guard_rule("results are saved only as their week is judged, and are final", are_final)
+    kept_are_final =
+      tx.keeps_rule("results are saved only as their week is judged, and are final", are_final)
+    proved require kept_are_final
 
     all_judged = weeks.all_changes(before.weeks, (number, _, new_week) => {
-      new_week?.phase != :judged
-        or machines.all().under(number).keys() == awards.all().under(number).keys()
+      new_week?.phase != :judged or machines.all().under(number).keys().all(key => awards.has(key))
     })
 
-    tx.guard_rule("each machine of a judged week has a result", all_judged)
+    kept_all_judged = tx.keeps_rule("each machine of a judged week has a result", all_judged)
+    proved require kept_all_judged
   }
 }
