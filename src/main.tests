@@ -2,8 +2,11 @@
 // 2027-03-01, just after 09:00 UTC.
 import json
 import tasks
+import server/access_test { Customer }
+import server/request_search
+import server/two_worlds
 import server/scenarios {
-  Reply, TestClient, anonymous, as_user, becomes_true, day, kill, move_clock, start,
+  Reply, TestClient, anonymous, as_user, becomes_true, day, kill, move_clock, start, wait,
 }
 
 with scenarios
@@ -338,4 +341,97 @@ test "the ladder adds up attacks and machines over the weeks, and ties share a p
     expect ladder_of(bo) == ["1. bo 110", "2. cy 10"]
     expect bo.get("/ladder").int_at("ladder.0.from_machines") == 80
   })
+}
+
+// ## Faults, and requests that nobody thought of
+
+// This runs many times, each with a different crash, power loss or disk fault.
+test "whatever fails, an acknowledged attack is kept and a retry doesn't score twice" {
+  with_server(() => {
+    (_, _, bo) = start_week()
+    close_building(bo)
+    replies = simulate(() => tasks.map_index(2, i => attack(bo, "ann", [3 - i, 2 + i, 1])))
+    for i, reply in replies {
+      retry = attack(bo, "ann", [3 - i, 2 + i, 1])
+      if reply.end is :status(200) { expect scored(retry) == "repeat 0" }
+    }
+
+    expect ladder_of(bo) == ["1. bo 11", "2. ann 0"]
+  })
+}
+
+test "whatever fails on the weekend, each machine is judged once" {
+  with_server(() => {
+    (_, ann, _) = start_week()
+    close_building(ann)
+    simulate(() => {
+      move_clock(day * 4)
+      wait(3s)
+    })
+
+    expect becomes_true(2m, () => ann.get("/weeks/1/results").status() == 200)
+    expect ladder_of(ann) == ["1. bo 80", "2. ann 0"]
+  })
+}
+
+// Starts a week in which each of these children builds a broken machine, and returns its path.
+fn short_week(
+  lee: TestClient,
+  builders: [TestClient],
+  building: Duration,
+  attacking: Duration,
+) -> Text {
+  plan = json
+    .object()
+    .object("job", json.object().put("tracks", 3).put("goal", "sort"))
+    .put("closes_at", Clock.now() + building)
+    .put("judging_at", Clock.now() + building + attacking)
+  path = "/weeks/{lee.post("/weeks", plan.finish()).int_at("week")}"
+  expect lee.put(path, plan.finish()).status() == 200
+  for builder in builders {
+    expect builder.put("{path}/my-machine", broken).status() == 200
+  }
+
+  path
+}
+
+// Two children, with a week in each phase.
+fn set_up_club(name: Str) -> Customer {
+  lee = log_in("lee")
+  (child, rival) = (enroll(lee, name), enroll(lee, "{name}2"))
+  _ = short_week(lee, [child, rival], 2s, 1s)
+  attacking = short_week(lee, [child, rival], 2s, day)
+  _ = short_week(lee, [child, rival], day, day)
+  wait(5s)
+  expect rival.post("{attacking}/machines/{name}/attacks", order([3, 2, 1])).status() == 200
+  expect rival.post("{attacking}/machines/{name}/replay", order([3, 2, 1])).status() == 200
+  Customer {
+    people: [child, rival],
+    staff: [lee],
+    staff_only: ["/children/*", "POST /weeks", "PUT /weeks/:number"],
+  }
+}
+
+// The club shares its weeks and its ladder. The next test covers what's hidden in them.
+test "strangers are kept out, and children can't use a leader's routes" {
+  set_time_limit(5m)
+  access_test.run(with_server, set_up_club, [:shared("/*")])
+}
+
+test "no route tells a child what another has built, or whether they have" {
+  two_worlds.run(with_server, worlds => {
+    (lee, _, bo) = start_week()
+    cy = enroll(lee, "cy")
+    _ = worlds.secretly(
+      owner: cy,
+      outsiders: [bo, anonymous()],
+      () => cy.put("/weeks/1/my-machine", sound),
+    )
+    _ = attack(bo, "cy", [3, 2, 1])
+    worlds.also_get(["/weeks/1/machines/cy", "/weeks/1/machines/cy/defeats"])
+  })
+}
+
+test "no sequence of requests breaks a rule or gets a 500" (seed: request_search.Seed) {
+  request_search.run(with_server, seed, set_up_club)
 }
