@@ -100,6 +100,8 @@ fn attack(
     order.check_suits(job)
 
     target = Target { number, builder: builder_id, job, gates: built.gates }
+
+    // allow(slow-guard): it reads each gate once, and so does the attack
     scored = score(edit state, tx.user_id, target, order.marbles)
     replay = replays.replay_of(job, target.gates, order.marbles)
     http.json_of(200, AttackResponse { outcome: scored.outcome, points: scored.points, replay })

@@ -1,0 +1,4 @@
+// A week for the largest club. It can take over a minute, mostly to hash passwords.
+import /test/support/week
+
+fn main() { week.play(week.max_children) }
