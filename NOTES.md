@@ -25,3 +25,20 @@ SPEC.md is a short brief, so these were decided here. The owner may want them ot
    nobody can.
 6. A sound machine never ranks behind a bigger one, or behind a deeper one of its own size. Results
    are final.
+
+## Other rules
+- One server is one club, of up to 500 members counting its leaders. Enrolling another gets 507.
+- A machine has at most 200 gates, and may have none. A gate names its left track first, and `[2,1]`
+  is refused.
+- A child can defeat one machine in up to 100 different ways, and a new one after that gets 409.
+  Attacks that fail cost nothing, and aren't saved. A child needn't have built a machine to attack.
+- Leaders see every machine and defeat at any time, and can't build or attack.
+- A leader can change a week's deadlines until building closes, and its job while it has no machines.
+  A week can't be deleted. Weeks may overlap.
+- A job that an empty machine would pass, such as the lightest three of three, is refused.
+- No verdict is given before the judging, though a builder can replay their own machine at any time.
+- Equal machines share a rank, and equal children a place. The next one skips, as in 1, 1, 3.
+- Deadlines aren't extended for time that the server is down. It catches up when it's back.
+- A removed child leaves the ladder, and their name is erased. Their machine is withdrawn if building
+  is still open. Otherwise it can no longer be seen or attacked, but is still judged, and keeps its
+  place in the results with a null name. Points that others earned against it stay.

@@ -1,3 +1,110 @@
 # Marble Sorter Showdown
 
-An HTTP service for a coding club, as SPEC.md describes.
+An HTTP service for a coding club. Each week a leader sets a job for two to ten marble tracks.
+Children build machines from compare-and-swap gates, and once building closes they earn points by
+finding marble orders that defeat one another's. On the weekend the service tests every pattern of
+light and heavy marbles, and ranks the sound machines by size and depth.
+
+## Running it
+    stet build
+    LEADER_NAME=lee LEADER_PASSWORD='a long password' tmp/main
+
+It listens on 127.0.0.1:8080 and keeps its data in data/. `HOST`, `PORT` and `DATA` change those,
+and `HOSTS` lists the names that it answers to. The `LEADER_` settings add a leader the first time
+that each name is given, so a club can have several.
+
+## A week in a minute
+This needs curl, sed and GNU date.
+
+    call() { curl -s -X "$2" "127.0.0.1:8080$3" -H "Authorization: Bearer $1" ${4:+--json "$4"}; echo; }
+    login() { curl -s 127.0.0.1:8080/login -d "name=$1&password=a+long+password" | sed 's/.*"token":"\([^"]*\)".*/\1/'; }
+    after() { date -u -d "$1 seconds" +%FT%TZ; }
+
+    lee=$(login lee)
+    call $lee POST /children '{"name": "ann", "password": "a long password"}'
+    call $lee POST /children '{"name": "bo", "password": "a long password"}'
+    ann=$(login ann) bo=$(login bo)
+
+    call $lee POST /weeks '{"job": {"tracks": 3, "goal": "sort"},
+      "closes_at": "'$(after 20)'", "judging_at": "'$(after 40)'"}'
+    call $ann PUT /weeks/1/my-machine '{"gates": [[1,2], [2,3]]}'
+    call $bo PUT /weeks/1/my-machine '{"gates": [[1,2], [2,3], [1,2]]}'
+
+    sleep 22
+    call $bo POST /weeks/1/machines/ann/attacks '{"marbles": [3, 2, 1]}'     # defeated: 10 points
+    call $bo POST /weeks/1/machines/ann/attacks '{"marbles": [30, 20, 10]}'  # a repeat: 0 points
+
+    sleep 20
+    call $ann GET /weeks/1/results
+    call $ann GET /ladder
+
+## The game
+Tracks are numbered from 1 on the left. The gate `[1,3]` swaps the marbles on tracks 1 and 3 if the
+left one is heavier. A machine's *size* is its number of gates, and its *depth* is how many rounds
+they take if gates on different tracks work at once. Weights are whole numbers from 0, and may tie.
+
+| A job's `goal` | What the machine has to do |
+|-|-|
+| `"sort"` | Sort the marbles, with the lightest on the left |
+| `{"lightest": 3}` | Bring the lightest three to the left, in any order |
+| `{"heaviest": 3}` | Bring the heaviest three to the right, in any order |
+| `"middle"` | On an odd number of tracks, bring the middle weight to the middle, with lighter ones on its left |
+
+A week is `building` until `closes_at`, then `attacking` until `judging_at`, and then `judged`. If
+`judging_at` is left out, it's the next Saturday at noon UTC.
+
+| For | Points |
+|-|-|
+| A child's first defeat of a machine | 10 |
+| Each different order that defeats it after that | 1 |
+| The same order again, even with other weights | 0 |
+| A sound machine that ranks first, second or third | 80, 70 or 60 |
+| Any other sound machine | 50 |
+
+## Routes
+All but the first two need a token. A failure is `{"error": code, "message": words}`. The lists of
+weeks and defeats come 100 at a time: pass a reply's `next` as `?from=`.
+
+| Route | Who | Body, or what it shows |
+|-|-|-|
+| `GET /healthz` | anyone | Whether the server is up |
+| `POST /login` | anyone | `name`, `password`. The reply has the `token` |
+| `POST /logout` | members | |
+| `GET /children`, `POST /children` | leaders | `name`, `password` |
+| `PUT /children/:name/password` | leaders | `password` |
+| `DELETE /children/:name` | leaders | |
+| `POST /weeks`, `PUT /weeks/:number` | leaders | `job`, `closes_at`, and perhaps `judging_at` |
+| `GET /weeks`, `GET /weeks/:number` | members | The job, its deadlines and its `phase` |
+| `PUT /weeks/:number/my-machine`, or `DELETE` | children | `gates` |
+| `GET /weeks/:number/machines` | members | The machines that the caller may see |
+| `GET /weeks/:number/machines/:builder` | members | One machine's gates |
+| `POST /weeks/:number/machines/:builder/replay` | members | `marbles`. Shows each gate at work, and earns nothing |
+| `POST /weeks/:number/machines/:builder/attacks` | children | `marbles`. The `outcome` is `defeated`, `repeat` or `survived` |
+| `GET /weeks/:number/machines/:builder/defeats` | members | The caller's own defeats of it, and everyone's after the judging |
+| `GET /weeks/:number/results` | members | The ranking, and an order that defeats each unsound machine |
+| `GET /ladder` | members | Each child's points from all weeks |
+
+## What's proved
+- A machine that's judged sound does its job for every order of marbles, of any weights, and so for
+  every light-and-heavy pattern. Any other verdict comes with an order that defeats the machine.
+- Every row of a replay has exactly the marbles that went in. It shows a mistake just when the order
+  defeats the machine.
+- Two orders count as one attack just when their marbles compare the same way. An attack that has
+  scored can't score again, and one is only saved if it defeats another child's machine while
+  attacks are open.
+- Only its builder can change a machine, and only until building closes. Until then, a stored machine
+  can be read only for its builder or a leader.
+- Of two sound machines, the smaller ranks ahead, then the shallower, and equal ones tie. A week is
+  never marked judged without a result for each machine, and results never change.
+
+The proofs trust the library's store and sign-in. The rules about stored data are also checked at
+every change.
+
+## What's only tested
+Working out a machine's depth, the numbering of ranks, the amounts of points and the ladder's totals,
+saving each verdict under the right builder, writing replies as JSON, the date of the weekend, moving
+a week on at its deadlines, who may manage accounts, that no reply hints at a hidden machine, and
+that crashes, disk faults and simultaneous attacks lose nothing and score nothing twice.
+
+test/one_week.stet plays a week on the built server, and slow/full_club.stet does that with 499
+children. Judging 499 of the largest machines takes about a quarter of a second.

@@ -1,4 +1,14 @@
 // Marble Sorter Showdown: a coding club's ladder of compare-and-swap machines.
+//
+// What must never happen, and what stops it:
+// - A machine that can be defeated is called sound, or one fails with no order to show it. The
+//   claims in judge.stet and ranking.stet.
+// - A replay loses or duplicates a marble. The claims in machine.stet and replays.stet.
+// - An attack scores twice, or without being a real defeat. A defeat's key is its shape
+//   (shape.stet), and `State.rules` lets that row be saved once.
+// - A child sees another's machine early. The claims in access.stet, and the one below.
+// - A machine changes after building closes, or a result changes at all. `State.rules`.
+// - A sound machine ranks behind a worse one. The claims in ranking.stet.
 
 import cores
 import settings
