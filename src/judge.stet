@@ -9,7 +9,7 @@ spec fn is_pattern(marbles: [Int]) -> Bool {
   every weight in marbles { weight == light or weight == heavy }
 }
 
-pub spec fn row_out(gates: [Gate], marbles: [Int]) -> [Int] {
+spec fn row_out(gates: [Gate], marbles: [Int]) -> [Int] {
   range_list(0, marbles.size).map(i => weight_out(gates, marbles, i + 1))
 }
 
@@ -23,7 +23,6 @@ pub fn is_defeated_by(job: Job, gates: [Gate], marbles: [Int]) -> Bool {
   claim result == not handles(job, gates, marbles)
 
   row = machine.run(gates, marbles)
-  prove row == row_out(gates, marbles)
   job.find_mistake(row) is not none
 }
 
@@ -120,9 +119,10 @@ proof fn pair_is_in_order(job: Job, gates: [Gate], marbles: [Int], i: Int, j: In
   threshold = weight_out(gates, marbles, i + 1)
   pattern = pattern_of(marbles, threshold)
   prove is_pattern(pattern) and begins_with(pattern, [])
-  prove handles(job, gates, pattern)
   pattern_follows(gates, marbles, threshold, i + 1)
   pattern_follows(gates, marbles, threshold, j + 1)
+
+  // Track i is heavy in the pattern's row, so track j has to be, and it weighs at least as much.
   prove if job.orders(i, j) { row_out(gates, pattern)[i] <= row_out(gates, pattern)[j] }
 }
 

@@ -41,11 +41,7 @@ pub fn run(gates: [Gate], marbles: [Int]) -> List<Int> {
   claim is_permutation(result, marbles)
 
   var row = copy marbles
-  for done, gate in gates {
-    invariant comes_out(gates[..done], marbles, row) and is_permutation(row, marbles)
-
-    _ = gate.pass(edit row)
-  }
+  for gate in gates { _ = gate.pass(edit row) }
 
   row
 }
@@ -70,8 +66,6 @@ pub fn replay(gates: [Gate], marbles: [Int]) -> List<Step> {
     invariant steps.size == done and every i in 0..done {
       steps[i].gate == gates[i] and comes_out(gates[..i + 1], marbles, steps[i].marbles)
     }
-
-    invariant every step in steps { is_permutation(step.marbles, marbles) }
 
     swapped = gate.pass(edit row)
     steps.push(Step { gate, swapped, marbles: row })

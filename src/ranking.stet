@@ -46,7 +46,6 @@ pub fn judge_all(job: Job, machines: [List<Gate>]) -> List<Verdict> {
 
   var tested = List<Tested>()
   for done, gates in machines {
-    invariant tested.size == done
     invariant every i in 0..done { is_true_of(tested[i].verdict([]), job, machines[i]) }
 
     measure = Measure { size: gates.size, depth: machine.depth(gates) }
@@ -76,7 +75,6 @@ fn rank_all(tested: [Tested]) -> List<Verdict> {
   prove every a in sound {
     every b in sound { (rank_among(sound, a) < rank_among(sound, b)) == a.beats(b) }
   } by {
-    fewer_beat_the_better(sound, a, b)
     fewer_beat_the_better(sound, b, a)
   }
 

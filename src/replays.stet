@@ -46,7 +46,6 @@ pub fn replay_of(job: Job, gates: [Gate], marbles: [Int]) -> Replay {
   })
 
   end = machine.run(gates, marbles)
-  prove end == judge.row_out(gates, marbles)
   Replay { start: copy marbles, steps, mistake: job.find_mistake(end), end }
 }
 

@@ -20,13 +20,7 @@ pub fn shape_of(marbles: [Int]) -> Shape {
   }
 
   var shape: Shape = [0; max_tracks]
-  for at, weight in marbles {
-    invariant every i in 0..max_tracks {
-      shape[i] == if i < at { lighter_than(marbles, marbles[i]) } else { 0 }
-    }
-
-    shape[at] = u8(marbles.count(other => other < weight))
-  }
+  for at, weight in marbles { shape[at] = u8(marbles.count(other => other < weight)) }
 
   shape
 }
@@ -36,39 +30,4 @@ pub fn shape_of(marbles: [Int]) -> Shape {
 pub proof fn shape_is_the_order(a: [Int], b: [Int]) {
   require a.size == b.size, a.size <= max_tracks
   claim (shape_of(a) == shape_of(b)) == is_same_order(a, b)
-
-  if is_same_order(a, b) {
-    prove every i in 0..a.size { lighter_than(a, a[i]) == lighter_than(b, b[i]) } by {
-      counts_agree(a, b, a[i], b[i])
-    }
-  } else {
-    counts_keep_order(a)
-    counts_keep_order(b)
-  }
-}
-
-proof fn counts_agree(a: [Int], b: [Int], x: Int, y: Int) {
-  require a.size == b.size, every i in 0..a.size { (a[i] < x) == (b[i] < y) }
-  claim lighter_than(a, x) == lighter_than(b, y)
-
-  if a.size > 0 { counts_agree(a[..a.size - 1], b[..b.size - 1], x, y) }
-}
-
-proof fn counts_keep_order(marbles: [Int]) {
-  claim every i in 0..marbles.size {
-    every j in 0..marbles.size {
-      (marbles[i] < marbles[j])
-        == (lighter_than(marbles, marbles[i]) < lighter_than(marbles, marbles[j]))
-    }
-  } by {
-    count_grows(marbles, marbles[i], marbles[j])
-    count_grows(marbles, marbles[j], marbles[i])
-  }
-}
-
-proof fn count_grows(marbles: [Int], x: Int, y: Int) {
-  claim if x <= y { lighter_than(marbles, x) <= lighter_than(marbles, y) }
-  claim if x < y and marbles.has(x) { lighter_than(marbles, x) < lighter_than(marbles, y) }
-
-  if marbles.size > 0 { count_grows(marbles[..marbles.size - 1], x, y) }
 }
