@@ -12,12 +12,16 @@ pub fn add_jobs(edit router: http.Router<Text>) {
   router.background(() => jobs.when_due(database, s => s.weeks.times(it => it.deadline), advance))
 }
 
-// Moves a week on to its next phase.
-fn advance(edit state: State, edit _tx: Tx, number: Int) {
+// Moves a week on to its next phase. After a panic nothing is saved, and the week is tried again.
+fn advance(edit state: State, edit tx: Tx, number: Int) {
   var week = state.weeks.get(number) else panic("a week that's due is there")
   match week.phase {
-    :building => week.phase = :attacking
+    :building => {
+      if tx.now < week.schedule.closes_at { panic("a week isn't due until building closes") }
+      week.phase = :attacking
+    }
     :attacking => {
+      if tx.now < week.schedule.judging_at { panic("a week isn't due again until the judging") }
       judge_week(edit state, number, week.job)
       week.phase = :judged
     }

@@ -2,6 +2,7 @@
 // 2027-03-01, just after 09:00 UTC.
 import json
 import tasks
+import time
 import server/access_test { Customer }
 import server/request_search
 import server/two_worlds
@@ -134,6 +135,27 @@ test "a leader can change a week until building closes" {
 
     move_clock(day * -2)
     expect lee.put("/weeks/1", later).text_at("error") == "building_closed"
+  })
+}
+
+// A change's time is in whole milliseconds, but a deadline needn't be.
+test "a week moves on at each deadline, and not before" {
+  fraction = each("", ".0005")
+  with_server(() => {
+    lee = log_in("lee")
+    deadlines = "09:00:00{fraction}Z\",\"judging_at\":\"2027-03-03T10:00:00{fraction}Z"
+    week = lee.post("/weeks", sort_three.replace("09:00:00Z", deadlines))
+    for (field, from, to) in [
+      ("closes_at", "building", "attacking"),
+      ("judging_at", "attacking", "judged"),
+    ] {
+      deadline = time.parse(week.text_at(field)) else panic("a deadline is a time")
+      move_clock(deadline - Clock.now() - 5s)
+      wait(4900ms)
+      expect lee.get("/weeks/1").text_at("phase") == from
+      wait(200ms)
+      expect lee.get("/weeks/1").text_at("phase") == to
+    }
   })
 }
 

@@ -109,7 +109,10 @@ pub State is saved_state.Stored {
 
     set_by_leader = weeks.all_changes(before.weeks, (_, old_week, new_week) => {
       is_same_plan = old_week?.job == new_week?.job and old_week?.schedule == new_week?.schedule
-      is_same_plan or (tx.role >= leader_role and (old_week?.phase else :building) == :building)
+      is_same_plan
+        or (tx.role >= leader_role
+          and (old_week?.is_building(tx.now) else true)
+          and (new_week?.is_building(tx.now) else false))
     })
 
     kept_set_by_leader =
@@ -128,6 +131,17 @@ pub State is saved_state.Stored {
     kept_in_order =
       tx.keeps_rule("a week goes through its phases in order, and is never removed", in_order)
     proved require kept_in_order
+
+    on_time = weeks.all_changes(before.weeks, (_, old_week, new_week) => {
+      week = old_week else return true
+      new_week?.phase == week.phase or match week.phase {
+        :building => tx.now >= week.schedule.closes_at
+        :attacking | :judged => tx.now >= week.schedule.judging_at
+      }
+    })
+
+    kept_on_time = tx.keeps_rule("a week never leaves a phase before its deadline", on_time)
+    proved require kept_on_time
 
     same_job = weeks.all_changes(before.weeks, (number, old_week, new_week) => {
       old_week is none or old_week?.job == new_week?.job or machines.count_under(number) == 0

@@ -43,11 +43,35 @@ test "only a leader sets a week" {
 }
 
 test "only a leader changes a week's plan, and only until building closes" {
-  (who, phase) = (each("leader", "ann"), each(Phase.all))
+  (who, phase, now) =
+    (each("leader", "ann"), each(Phase.all), each(early, closes_at - 1ms, closes_at))
   var week = week_in(phase)
-  week.schedule = Schedule { closes_at, judging_at: judging_at + 1h }
-  allowed = is_allowed(state_in(phase), who, early, state => state.weeks.put(1, week))
-  expect allowed == (who == "leader" and phase == :building)
+  week.schedule = Schedule { closes_at: closes_at + each(0s, 1h), judging_at: judging_at + 1h }
+  allowed = is_allowed(state_in(phase), who, now, state => state.weeks.put(1, week))
+  expect allowed == (who == "leader" and phase == :building and now < closes_at)
+}
+
+test "a plan can't put the close of building in the past" {
+  (before, now) = (each(State {}, state_in(:building)), closes_at - 1m)
+  var week = week_in(:building)
+  week.schedule = Schedule { closes_at: now + each(-1ms, 0ms, 1ms), judging_at }
+  allowed = is_allowed(before, "leader", now, state => state.weeks.put(1, week))
+  expect allowed == (week.schedule.closes_at > now)
+}
+
+test "nobody reveals the machines or judges them early" {
+  (from, to, deadline) =
+    each((Phase.building, Phase.attacking, closes_at), (Phase.attacking, Phase.judged, judging_at))
+  (who, now) = (each("leader", "ann", ""), deadline + each(-1ms, 0ms, 1h))
+  allowed = is_allowed(state_in(from), who, now, state => state.weeks.put(1, week_in(to)))
+  expect allowed == (now >= deadline)
+}
+
+test "a leader can't move a deadline and reveal the machines in one change" {
+  var week = week_in(:attacking)
+  week.schedule = Schedule { closes_at: each(early, closes_at + 1m), judging_at }
+  now = each(early, closes_at)
+  expect not is_allowed(state_in(:building), "leader", now, state => state.weeks.put(1, week))
 }
 
 test "a week never goes back, skips a phase or disappears" {
