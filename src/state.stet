@@ -89,6 +89,8 @@ pub fn State.has_closed(self, number: Int) -> Bool {
 // rows hold no name, and stay so that nobody else's rank or points change. The library calls this
 // as that child.
 pub fn State.remove_member(edit self, edit tx: Tx, _member_id: Str) {
+  if tx.role >= leader_role { panic("a removed member has no role") }
+
   // A new table won't compile until it's listed here.
   State { weeks: _, machines: _, defeats: _, awards: _ } = self
   for number in @weeks.all().keys() {
@@ -152,25 +154,27 @@ pub State is saved_state.Stored {
 
     built_in_time = machines.all_changes(before.machines, ((number, builder), _, _) => {
       builder == tx.user_id
+        and tx.role < leader_role
         and before.weeks.get(number) is some(week)
         and week.phase == :building
         and tx.now < week.schedule.closes_at
     })
 
-    kept_built_in_time =
-      tx.keeps_rule("only its builder changes a machine, until building closes", built_in_time)
+    kept_built_in_time = tx.keeps_rule(
+      "only the child who built it changes a machine, until building closes",
+      built_in_time,
+    )
     proved require kept_built_in_time
 
     well_built = machines.all_changes(before.machines, ((number, builder), _, new_machine) => {
       stored = new_machine else return true
-      tx.role < leader_role
-        and stored.read(private_rows.read_as(builder)) is some(built)
+      stored.read(private_rows.read_as(builder)) is some(built)
         and weeks.get(number) is some(week)
         and fits(built.gates, week.job.tracks)
     })
 
     kept_well_built =
-      tx.keeps_rule("a machine is a child's own, and fits its week's tracks", well_built)
+      tx.keeps_rule("a machine is its builder's, and fits its week's tracks", well_built)
     proved require kept_well_built
 
     scored_once = defeats.all_old_rows(before.defeats, _ => false)
@@ -214,6 +218,10 @@ pub State is saved_state.Stored {
     kept_are_final =
       tx.keeps_rule("results are saved only as their week is judged, and are final", are_final)
     proved require kept_are_final
+
+    has_machine = awards.all_changes(before.awards, (key, _, _) => machines.has(key))
+    kept_has_machine = tx.keeps_rule("each result has a machine", has_machine)
+    proved require kept_has_machine
 
     all_judged = weeks.all_changes(before.weeks, (number, _, new_week) => {
       new_week?.phase != :judged or machines.all().under(number).keys().all(key => awards.has(key))

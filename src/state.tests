@@ -100,6 +100,12 @@ test "a leader has no machine" {
   )
 }
 
+test "a leader can't remove a machine, even one that's under their own id" {
+  var before = state_in(:building)
+  put_machine(edit before, "leader")
+  expect not is_allowed(before, "leader", early, state => state.machines.remove((1, "leader")))
+}
+
 test "a machine and its job always fit" {
   before = with_machine(:building)
   expect not is_allowed(before, "ann", early, state => put_machine(edit state, "ann", 4))
@@ -140,9 +146,9 @@ test "a saved attack is a real defeat, and is saved once" {
   )
 }
 
-fn put_award(edit state: State, rank: Int) {
+fn put_award(edit state: State, rank: Int, builder: Str = "ann") {
   verdict = Verdict { measure: ranking.Measure { size: 1, depth: 1 }, finding: :sound(rank) }
-  state.awards.put((1, "ann"), Award { verdict, points: 50 })
+  state.awards.put((1, builder), Award { verdict, points: 50 })
 }
 
 test "results are saved together with the end of the week" {
@@ -153,6 +159,14 @@ test "results are saved together with the end of the week" {
   })
 
   expect allowed == (saves_result == ends_week)
+}
+
+test "a child with no machine gets no result" {
+  expect not is_allowed(with_machine(:attacking), "", judging_at, state => {
+    put_award(edit state, 1)
+    put_award(edit state, 1, "bo")
+    state.weeks.put(1, week_in(:judged))
+  })
 }
 
 test "results are final" {
