@@ -209,6 +209,20 @@ pub State is saved_state.Stored {
       tx.keeps_rule("a saved attack defeats its machine, and is kept under its shape", is_real)
     proved require kept_is_real
 
+    // The amounts are written out, so that a slip in points.stet can't change the rule with it. Two
+    // defeats that were saved together could each pass for the first, so they come one at a time.
+    fairly_paid = defeats.all_changes(before.defeats, ((number, builder, attacker, _), _, row) => {
+      defeat = row?.read(private_rows.read_as(attacker)) else return false
+      earlier = before.defeats.count_under((number, builder, attacker))
+      defeat.points == (if earlier == 0 { 10 } else { 1 })
+        and earlier < 100
+        and defeats.count_under((number, builder, attacker)) == earlier + 1
+    })
+
+    kept_fairly_paid =
+      tx.keeps_rule("a child's first defeat of a machine earns 10, and 99 more earn 1", fairly_paid)
+    proved require kept_fairly_paid
+
     are_final = awards.all_changes(before.awards, ((number, _), old_award, _) => {
       old_award is none
         and before.weeks.get(number)?.phase == :attacking

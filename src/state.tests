@@ -114,8 +114,8 @@ test "a machine and its job always fit" {
   expect not is_allowed(before, "leader", early, state => state.weeks.put(1, week))
 }
 
-fn put_defeat(edit state: State, attacker: Str, marbles: [Int], kept_as: [Int]) {
-  defeat = Defeat { marbles: copy marbles, points: 10 }
+fn put_defeat(edit state: State, attacker: Str, marbles: [Int], kept_as: [Int], points: Size = 10) {
+  defeat = Defeat { marbles: copy marbles, points }
   state.defeats.put((1, "ann", attacker, shape_of(kept_as)), Private(attacker, defeat))
 }
 
@@ -142,8 +142,41 @@ test "a saved attack is a real defeat, and is saved once" {
     before,
     "bo",
     closes_at,
-    state => put_defeat(edit state, "bo", marbles, kept_as),
+    state => put_defeat(edit state, "bo", marbles, kept_as, each(1, 10)),
   )
+}
+
+test "a child's first defeat of a machine is worth 10, and a later one 1" {
+  var before = with_machine(:attacking)
+  put_defeat(edit before, "bo", [3, 2, 1], [3, 2, 1])
+  (who, points) = (each("bo", "cy"), each(0..12))
+  allowed = is_allowed(before, who, closes_at, state => {
+    put_defeat(edit state, who, [2, 3, 1], [2, 3, 1], points)
+  })
+
+  expect allowed == (points == if who == "cy" { 10 } else { 1 })
+}
+
+test "two defeats in one change can't both be the first" {
+  expect not is_allowed(with_machine(:attacking), "bo", closes_at, state => {
+    put_defeat(edit state, "bo", [3, 2, 1], [3, 2, 1])
+    put_defeat(edit state, "bo", [2, 3, 1], [2, 3, 1])
+  })
+}
+
+test "a child's hundredth defeat of a machine is their last" {
+  var before = with_machine(:attacking)
+  earlier = each(99, 100)
+  for i in 0..earlier {
+    defeat = Defeat { marbles: [3, 2, 1], points: 1 }
+    before.defeats.put((1, "ann", "bo", [u8(i); 10]), Private("bo", defeat))
+  }
+
+  allowed = is_allowed(before, "bo", closes_at, state => {
+    put_defeat(edit state, "bo", [2, 3, 1], [2, 3, 1], 1)
+  })
+
+  expect allowed == (earlier == 99)
 }
 
 fn put_award(edit state: State, rank: Int, builder: Str = "ann") {
