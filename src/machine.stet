@@ -74,11 +74,30 @@ pub fn replay(gates: [Gate], marbles: [Int]) -> List<Step> {
   steps
 }
 
+spec fn share_a_track(a: Gate, b: Gate) -> Bool {
+  a.left == b.left or a.left == b.right or a.right == b.left or a.right == b.right
+}
+
+// Each gate works in a round from 1 to `limit`, and after every earlier gate on either of its
+// tracks.
+pub spec fn is_timetable(gates: [Gate], rounds: [Int], limit: Int) -> Bool {
+  limit >= 0 and rounds.size == gates.size and every j in 0..gates.size {
+    1 <= rounds[j] <= limit and every i in 0..j {
+      if share_a_track(gates[i], gates[j]) { rounds[i] < rounds[j] }
+    }
+  }
+}
+
 // Returns how many rounds the machine takes, if each gate works as soon as both of its marbles have
 // arrived.
 pub fn depth(gates: [Gate]) -> Int {
+  claim result == fewest_rounds(gates)
+
   var arrival = [0; max_tracks], rounds = 0
-  for gate in gates {
+  for done, gate in gates {
+    invariant rounds == fewest_rounds(gates[..done])
+    invariant every i in 0..max_tracks { arrival[i] == last_round_on(gates[..done], i + 1) }
+
     round = max(arrival[gate.left - 1], arrival[gate.right - 1]) + 1
     arrival[gate.left - 1] = round
     arrival[gate.right - 1] = round
@@ -86,4 +105,60 @@ pub fn depth(gates: [Gate]) -> Int {
   }
 
   rounds
+}
+
+// A machine can finish in as many rounds as its depth, and can't in any fewer.
+pub proof fn depth_is_the_fewest_rounds(gates: [Gate], rounds: [Int], limit: Int) {
+  claim is_timetable(gates, earliest_rounds(gates), fewest_rounds(gates))
+  claim if is_timetable(gates, rounds, limit) { fewest_rounds(gates) <= limit }
+
+  earliest_is_a_timetable(gates)
+  if is_timetable(gates, rounds, limit) { none_is_earlier(gates, rounds, limit, gates.size) }
+}
+
+// ## The earliest timetable
+
+// The round in which the last gate on this track works, or 0 if there's none.
+spec fn last_round_on(gates: [Gate], track: Int) -> Int {
+  claim 0 <= result <= gates.size
+
+  last = gates.last() else return 0
+  earlier = gates[..gates.size - 1]
+  if track != last.left and track != last.right { return last_round_on(earlier, track) }
+  max(last_round_on(earlier, last.left), last_round_on(earlier, last.right)) + 1
+}
+
+spec fn earliest_rounds(gates: [Gate]) -> [Int] {
+  claim result.size == gates.size
+
+  last = gates.last() else return []
+  earliest_rounds(gates[..gates.size - 1]) + [last_round_on(gates, last.left)]
+}
+
+pub spec fn fewest_rounds(gates: [Gate]) -> Int {
+  claim 0 <= result <= gates.size
+
+  last = gates.last() else return 0
+  max(fewest_rounds(gates[..gates.size - 1]), last_round_on(gates, last.left))
+}
+
+proof fn earliest_is_a_timetable(gates: [Gate]) {
+  claim is_timetable(gates, earliest_rounds(gates), fewest_rounds(gates))
+  claim every i in 0..gates.size {
+    earliest_rounds(gates)[i] <= last_round_on(gates, gates[i].left)
+      and earliest_rounds(gates)[i] <= last_round_on(gates, gates[i].right)
+  }
+
+  if gates.size > 0 { earliest_is_a_timetable(gates[..gates.size - 1]) }
+}
+
+proof fn none_is_earlier(gates: [Gate], rounds: [Int], limit: Int, done: Int) {
+  require is_timetable(gates, rounds, limit), 0 <= done <= gates.size
+  claim fewest_rounds(gates[..done]) <= limit
+  claim every j in done..gates.size {
+    last_round_on(gates[..done], gates[j].left) < rounds[j]
+      and last_round_on(gates[..done], gates[j].right) < rounds[j]
+  }
+
+  if done > 0 { none_is_earlier(gates, rounds, limit, done - 1) }
 }
