@@ -18,7 +18,8 @@ fn rank_among(sound: [Measure], measure: Measure) -> Int {
 }
 
 spec fn is_true_of(verdict: Verdict, job: Job, gates: [Gate]) -> Bool {
-  verdict.measure.size == gates.size and match verdict.finding {
+  Measure { size, depth } = verdict.measure
+  size == gates.size and depth == machine.fewest_rounds(gates) and match verdict.finding {
     :sound(_) => every marbles: List<Int> {
       if marbles.size == job.tracks { handles(job, gates, marbles) }
     }
@@ -26,13 +27,26 @@ spec fn is_true_of(verdict: Verdict, job: Job, gates: [Gate]) -> Bool {
   }
 }
 
+spec fn is_better(a: Measure, b: Measure) -> Bool {
+  a.size < b.size or (a.size == b.size and a.depth < b.depth)
+}
+
 // A smaller machine ranks ahead, then a shallower one, and equals tie.
 spec fn are_ranked_fairly(a: Verdict, b: Verdict) -> Bool {
   :sound(rank) = a.finding else return true
   :sound(other_rank) = b.finding else return true
-  is_better = a.measure.size < b.measure.size
-    or (a.measure.size == b.measure.size and a.measure.depth < b.measure.depth)
-  (rank < other_rank) == is_better
+  (rank < other_rank) == is_better(a.measure, b.measure)
+}
+
+// A rank is one more than the number of sound machines that are better.
+spec fn are_numbered(verdicts: [Verdict]) -> Bool {
+  every verdict in verdicts {
+    if verdict.finding is :sound(rank) {
+      rank
+        == 1
+          + verdicts.count(it => it.finding is :sound(_) and is_better(it.measure, verdict.measure))
+    }
+  }
 }
 
 // Returns a verdict for each machine, in the same order.
@@ -40,6 +54,7 @@ pub fn judge_all(job: Job, machines: [List<Gate>]) -> List<Verdict> {
   require machines.all(gates => fits(gates, job.tracks))
   claim result.size == machines.size
   claim every i in 0..machines.size { is_true_of(result[i], job, machines[i]) }
+  claim are_numbered(result)
   claim every a in result {
     every b in result { are_ranked_fairly(a, b) }
   }
@@ -67,6 +82,7 @@ fn Tested.verdict(self, sound: [Measure]) -> Verdict {
 }
 
 fn rank_all(tested: [Tested]) -> List<Verdict> {
+  claim are_numbered(result)
   claim every a in result {
     every b in result { are_ranked_fairly(a, b) }
   }
