@@ -32,13 +32,38 @@ fn advance(edit state: State, edit tx: Tx, number: Int) {
 }
 
 fn judge_week(edit state: State, number: Int, job: Job) {
+  claim identical(state, State { ..old state, awards: state.awards })
+  claim every key: (Int, Text) {
+    if key.0 == number and state.machines.row(key) is not none {
+      (old state).awards.row(key) is none
+        and state.awards.row(key) is some(award)
+        and state.gates_of(key) is some(gates)
+        and ranking.is_true_of(award.verdict, job, gates)
+    } else {
+      identical(state.awards.row(key), (old state).awards.row(key))
+    }
+  }
+
   keys = state.machines.all().under(number).keys()
   machines = keys.map(((_, builder)) => {
     (access.read_revealed(state, number, builder) else panic("building has closed")).gates
   })
 
-  for at, verdict in ranking.judge_all(job, machines) {
-    invariant every i in 0..at { state.awards.row(keys[i]) is not none }
+  verdicts = ranking.judge_all(job, machines)
+  prove every i in 0..keys.size { keys[i].0 == number }
+  prove every i in 0..keys.size {
+    state.gates_of(keys[i]) is some(gates) and identical(gates, machines[i])
+  }
+
+  for at, verdict in verdicts {
+    invariant every i in 0..at { (old state).awards.row(keys[i]) is none }
+    invariant every i in 0..at {
+      state.awards.row(keys[i]) is some(award) and identical(award.verdict, verdicts[i])
+    }
+
+    invariant every key: (Int, Text) {
+      keys[..at].has(key) or identical(state.awards.row(key), (old state).awards.row(key))
+    }
 
     state.awards.insert(keys[at], Award { verdict, points: points.for_machine(verdict.finding) })
   }

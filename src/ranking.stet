@@ -17,14 +17,28 @@ fn rank_among(sound: [Measure], measure: Measure) -> Int {
   1 + sound.count(other => other.beats(measure))
 }
 
-spec fn is_true_of(verdict: Verdict, job: Job, gates: [Gate]) -> Bool {
+pub spec fn is_true_of(verdict: Verdict, job: Job, gates: [Gate]) -> Bool {
   Measure { size, depth } = verdict.measure
-  size == gates.size and depth == machine.fewest_rounds(gates) and match verdict.finding {
-    :sound(_) => every marbles: List<Int> {
-      if marbles.size == job.tracks { handles(job, gates, marbles) }
+  fits(gates, job.tracks)
+    and size == gates.size
+    and depth == machine.fewest_rounds(gates)
+    and match verdict.finding {
+      :sound(_) => every marbles: List<Int> {
+        if marbles.size == job.tracks { handles(job, gates, marbles) }
+      }
+      :unsound(marbles) => marbles.size == job.tracks and not handles(job, gates, marbles)
     }
-    :unsound(marbles) => marbles.size == job.tracks and not handles(job, gates, marbles)
-  }
+}
+
+// Tests all of `is_true_of` but that a sound machine is sound, which would take as long as judging
+// it again.
+pub fn Verdict.suits(self, job: Job, gates: [Gate]) -> Bool {
+  fits(gates, job.tracks)
+    and @measure == (Measure { size: gates.size, depth: machine.depth(gates) })
+    and match @finding {
+      :sound(_) => true
+      :unsound(marbles) => marbles.size == job.tracks and judge.is_defeated_by(job, gates, marbles)
+    }
 }
 
 spec fn is_better(a: Measure, b: Measure) -> Bool {

@@ -85,6 +85,25 @@ pub fn State.has_closed(self, number: Int) -> Bool {
   @weeks.get(number) is some(week) and week.phase != :building
 }
 
+pub spec fn State.gates_of(self, key: (Int, Text)) -> List<Gate>? {
+  stored = try @machines.row(key)
+  stored.read(private_rows.read_as(key.1))?.gates
+}
+
+// Each result is in a judged week, and is the truth about the machine that its builder handed in.
+pub spec fn State.has_true_results(self) -> Bool {
+  every key: (Int, Text) {
+    if @awards.row(key) is some(award) {
+      @weeks.row(key.0) is some(week)
+        and week.phase == :judged
+        and @gates_of(key) is some(gates)
+        and ranking.is_true_of(award.verdict, week.job, gates)
+    }
+  }
+}
+
+pub proof fn new_state_has_true_results() { claim State {}.has_true_results() }
+
 // Withdraws a removed child's machines from the weeks that are still being built. The rest of their
 // rows hold no name, and stay so that nobody else's rank or points change. The library calls this
 // as that child.
@@ -237,11 +256,30 @@ pub State is saved_state.Stored {
     kept_has_machine = tx.keeps_rule("each result has a machine", has_machine)
     proved require kept_has_machine
 
+    well_judged = awards.all_changes(before.awards, ((number, builder), _, new_award) => {
+      award = new_award else return false
+      stored = machines.get((number, builder)) else return false
+      built = stored.read(private_rows.read_as(builder)) else return false
+      weeks.get(number) is some(week) and award.verdict.suits(week.job, built.gates)
+    })
+
+    kept_well_judged = tx.keeps_rule(
+      "a result has its machine's size and depth, and a failure has an order that shows it",
+      well_judged,
+    )
+    proved require kept_well_judged
+
     all_judged = weeks.all_changes(before.weeks, (number, _, new_week) => {
       new_week?.phase != :judged or machines.all().under(number).keys().all(key => awards.has(key))
     })
 
     kept_all_judged = tx.keeps_rule("each machine of a judged week has a result", all_judged)
     proved require kept_all_judged
+
+    // This is proved and never run. A change gets about a second, and the largest club's judging
+    // would take half of that if it were done twice.
+    if not tx.skips_proof {
+      proved require if before.has_true_results() { after.has_true_results() }
+    }
   }
 }

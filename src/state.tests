@@ -1,6 +1,6 @@
 // These tests break each rule in `State.rules` on purpose. The routes never do, so nothing else
 // would notice if a rule were weakened or removed.
-import ./ranking
+import ./ranking { Measure }
 
 const early = Moment.epoch()
 const closes_at = Moment.from_seconds(1_000)
@@ -179,15 +179,24 @@ test "a child's hundredth defeat of a machine is their last" {
   expect allowed == (earlier == 99)
 }
 
-fn put_award(edit state: State, rank: Int, builder: Str = "ann") {
-  verdict = Verdict { measure: ranking.Measure { size: 1, depth: 1 }, finding: :sound(rank) }
-  state.awards.put((1, builder), Award { verdict, points: 50 })
+// The true result for the machine that `put_machine` builds.
+fn failure() -> Award {
+  verdict = Verdict { measure: Measure { size: 1, depth: 1 }, finding: :unsound([1, 9, 1]) }
+  Award { verdict, points: 0 }
+}
+
+// Returns whether the rules let week 1 end with these results, each under its builder.
+fn may_end_with(before: State, results: [(Str, Award)]) -> Bool {
+  is_allowed(before, "", judging_at, state => {
+    for (builder, award) in results { state.awards.put((1, builder), award) }
+    _ = state.weeks.update(1, week => { week.phase = :judged })
+  })
 }
 
 test "results are saved together with the end of the week" {
   (saves_result, ends_week) = (each(false, true), each(false, true))
   allowed = is_allowed(with_machine(:attacking), "", judging_at, state => {
-    if saves_result { put_award(edit state, 1) }
+    if saves_result { state.awards.put((1, "ann"), failure()) }
     if ends_week { state.weeks.put(1, week_in(:judged)) }
   })
 
@@ -195,16 +204,38 @@ test "results are saved together with the end of the week" {
 }
 
 test "a child with no machine gets no result" {
-  expect not is_allowed(with_machine(:attacking), "", judging_at, state => {
-    put_award(edit state, 1)
-    put_award(edit state, 1, "bo")
-    state.weeks.put(1, week_in(:judged))
-  })
+  expect not may_end_with(with_machine(:attacking), [("ann", failure()), ("bo", failure())])
+}
+
+test "a result has its machine's size and depth" {
+  var award = failure()
+  award.verdict.measure = Measure { size: each(0..3), depth: each(0..3) }
+  expect may_end_with(with_machine(:attacking), [("ann", award)]) == (award == failure())
+}
+
+test "a failure comes with an order that shows it" {
+  var award = failure()
+  award.verdict.finding = :unsound(each<List<Int>>([1, 9, 1], [9, 1, 9], [9, 1], [1, 9, 1, 1], []))
+  expect may_end_with(with_machine(:attacking), [("ann", award)]) == (award == failure())
+}
+
+test "a result is saved under its own builder" {
+  var before = with_machine(:attacking), for_bo = failure()
+  put_machine(edit before, "bo", 3)
+  for_bo.verdict.finding = :unsound([9, 1, 9])
+  expect may_end_with(before, [("ann", failure()), ("bo", for_bo)])
+  expect not may_end_with(before, [("ann", for_bo), ("bo", failure())])
 }
 
 test "results are final" {
-  var before = with_machine(:judged)
-  put_award(edit before, 2)
-  expect not is_allowed(before, "leader", judging_at, state => put_award(edit state, 1))
+  var before = with_machine(:judged), also_true = failure()
+  before.awards.put((1, "ann"), failure())
+  also_true.verdict.finding = :unsound([9, 9, 1])
+  expect not is_allowed(
+    before,
+    "leader",
+    judging_at,
+    state => state.awards.put((1, "ann"), also_true),
+  )
   expect not is_allowed(before, "ann", judging_at, state => state.awards.remove((1, "ann")))
 }
