@@ -33,12 +33,14 @@ fn advance(edit state: State, edit tx: Tx, number: Int) {
 
 fn judge_week(edit state: State, number: Int, job: Job) {
   claim identical(state, State { ..old state, awards: state.awards })
+  claim ranking.are_numbered(state.verdicts_in(number))
   claim every key: (Int, Text) {
     if key.0 == number and state.machines.row(key) is not none {
       (old state).awards.row(key) is none
         and state.awards.row(key) is some(award)
         and state.gates_of(key) is some(gates)
         and ranking.is_true_of(award.verdict, job, gates)
+        and award.points == points.for_machine(award.verdict.finding)
     } else {
       identical(state.awards.row(key), (old state).awards.row(key))
     }
@@ -58,7 +60,9 @@ fn judge_week(edit state: State, number: Int, job: Job) {
   for at, verdict in verdicts {
     invariant every i in 0..at { (old state).awards.row(keys[i]) is none }
     invariant every i in 0..at {
-      state.awards.row(keys[i]) is some(award) and identical(award.verdict, verdicts[i])
+      state.awards.row(keys[i]) is some(award)
+        and identical(award.verdict, verdicts[i])
+        and award.points == points.for_machine(award.verdict.finding)
     }
 
     invariant every key: (Int, Text) {
@@ -67,4 +71,7 @@ fn judge_week(edit state: State, number: Int, job: Job) {
 
     state.awards.insert(keys[at], Award { verdict, points: points.for_machine(verdict.finding) })
   }
+
+  prove state.verdicts_in(number).size == verdicts.size
+  prove identical(state.verdicts_in(number), verdicts)
 }

@@ -53,7 +53,7 @@ spec fn are_ranked_fairly(a: Verdict, b: Verdict) -> Bool {
 }
 
 // A rank is one more than the number of sound machines that are better.
-spec fn are_numbered(verdicts: [Verdict]) -> Bool {
+pub spec fn are_numbered(verdicts: [Verdict]) -> Bool {
   every verdict in verdicts {
     if verdict.finding is :sound(rank) {
       rank
@@ -61,6 +61,20 @@ spec fn are_numbered(verdicts: [Verdict]) -> Bool {
           + verdicts.count(it => it.finding is :sound(_) and is_better(it.measure, verdict.measure))
     }
   }
+}
+
+// Tests `are_numbered`, without the code that gave the ranks.
+pub fn has_right_ranks(verdicts: [Verdict]) -> Bool {
+  claim result == are_numbered(verdicts)
+
+  verdicts.all(verdict => {
+    :sound(rank) = verdict.finding else return true
+    Measure { size, depth } = verdict.measure
+    rank
+      == 1 + verdicts.count(other => {
+        other.finding is :sound(_) and (other.measure.size, other.measure.depth) < (size, depth)
+      })
+  })
 }
 
 // Returns a verdict for each machine, in the same order.

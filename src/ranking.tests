@@ -15,3 +15,10 @@ test "size counts before depth" {
 }
 
 expect judge_all(Job { tracks: 2, goal: :sort }, []).is_empty()
+
+test "of two machines of one size, the deeper has to rank second" {
+  ranks = (each(1, 2), each(1, 2))
+  shallow = Verdict { measure: Measure { size: 6, depth: 4 }, finding: :sound(ranks.0) }
+  deep = Verdict { measure: Measure { size: 6, depth: 5 }, finding: :sound(ranks.1) }
+  expect has_right_ranks([deep, shallow]) == (ranks == (1, 2))
+}

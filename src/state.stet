@@ -85,6 +85,11 @@ pub fn State.has_closed(self, number: Int) -> Bool {
   @weeks.get(number) is some(week) and week.phase != :building
 }
 
+// The verdict on each of this week's machines that has one.
+pub fn State.verdicts_in(self, number: Int) -> List<Verdict> {
+  @machines.all().under(number).keys().filter_map(key => @awards.get(key)?.verdict)
+}
+
 pub spec fn State.gates_of(self, key: (Int, Text)) -> List<Gate>? {
   stored = try @machines.row(key)
   stored.read(private_rows.read_as(key.1))?.gates
@@ -275,6 +280,28 @@ pub State is saved_state.Stored {
 
     kept_all_judged = tx.keeps_rule("each machine of a judged week has a result", all_judged)
     proved require kept_all_judged
+
+    fairly_ranked = weeks.all_changes(before.weeks, (number, _, new_week) => {
+      new_week?.phase != :judged or ranking.has_right_ranks(after.verdicts_in(number))
+    })
+
+    kept_fairly_ranked =
+      tx.keeps_rule("a rank counts the week's better sound machines", fairly_ranked)
+    proved require kept_fairly_ranked
+
+    paid_by_rank = awards.all_changes(before.awards, (_, _, new_award) => {
+      award = new_award else return false
+      award.points == match award.verdict.finding {
+        :sound(rank) => if 1 <= rank <= 3 { 90 - 10 * rank } else { 50 }
+        :unsound(_) => 0
+      }
+    })
+
+    kept_paid_by_rank = tx.keeps_rule(
+      "a sound machine earns 80, 70, 60 or 50 by its rank, and no other earns any",
+      paid_by_rank,
+    )
+    proved require kept_paid_by_rank
 
     // This is proved and never run. A change gets about a second, and the largest club's judging
     // would take half of that if it were done twice.

@@ -227,6 +227,33 @@ test "a result is saved under its own builder" {
   expect not may_end_with(before, [("ann", for_bo), ("bo", failure())])
 }
 
+// Ann's machine is unsound, and the smallest. The other four are sound, and only Bo's and Cy's tie.
+fn field_of_five() -> (State, List<(Str, Award)>) {
+  var state = with_machine(:attacking), results: List<(Str, Award)> = [("ann", failure())]
+  for (builder, size, rank, points) in [
+    ("bo", 3, 1, 80),
+    ("cy", 3, 1, 80),
+    ("di", 4, 3, 60),
+    ("ed", 5, 4, 50),
+  ] {
+    gates = List.filled_by(size, i => Gate { left: 1 + i % 2, right: 2 + i % 2 })
+    state.machines.put((1, builder), Private(builder, Machine { gates }))
+    verdict = Verdict { measure: Measure { size, depth: size }, finding: :sound(rank) }
+    results.push((builder, Award { verdict, points }))
+  }
+
+  (state, results)
+}
+
+test "each sound machine has just one right rank, and each machine one right amount of points" {
+  (before, right) = field_of_five()
+  var results = copy right
+  edit award = results[each(0..5)].1
+  if award.verdict.finding is :sound(_) { award.verdict.finding = :sound(each(0..7)) }
+  award.points = each(0, 50, 60, 70, 80)
+  expect may_end_with(before, results) == (results == right)
+}
+
 test "results are final" {
   var before = with_machine(:judged), also_true = failure()
   before.awards.put((1, "ann"), failure())
