@@ -287,6 +287,128 @@ test "an attack can't be copied, since other children only see it after the judg
   })
 }
 
+// ## Pages
+
+// Follows `next` to the end of the list at `path`, and returns each page.
+fn pages_of(client: TestClient, path: Str) -> List<Reply> {
+  var pages = List<Reply>(), from = ""
+  for _ in 0..5 {
+    page = client.get("{path}?from={from}")
+    pages.push(page)
+    if page.json_at("next") == "null" { return pages }
+    from = page.text_at("next")
+  }
+
+  panic("the pages don't end")
+}
+
+fn weeks_on(page: Reply) -> List<Int> {
+  List.filled_by(page.int_at("weeks.size"), i => page.int_at("weeks.{i}.week"))
+}
+
+test "the pages of weeks have each week once, with the newest first" {
+  (count, sizes) = each<(Int, List<Int>)>((0, [0]), (100, [100]), (201, [100, 100, 1]))
+  with_server(() => {
+    lee = log_in("lee")
+    for _ in 0..count { expect lee.post("/weeks", sort_three).status() == 201 }
+    pages = pages_of(lee, "/weeks").map(page => weeks_on(page))
+    expect pages.map(page => Int(page.size)) == sizes
+    expect pages.flat_map(page => page) == List.filled_by(count, i => count - i)
+  })
+}
+
+test "a page's cursor outlasts a new week and a restart, and a bad one gets the first page" {
+  with_server(() => {
+    lee = log_in("lee")
+    for _ in 0..102 { expect lee.post("/weeks", sort_three).status() == 201 }
+    next = lee.get("/weeks").text_at("next")
+    expect lee.post("/weeks", sort_three).status() == 201
+    kill()
+    start([])
+    expect weeks_on(lee.get("/weeks?from={next}")) == [2, 1]
+    expect lee.get("/weeks?from=nonsense").body == lee.get("/weeks").body
+  })
+}
+
+// Opens the attacks on five tracks, where Ann's and Bo's machines have no gates. Returns the
+// leader, and then Ann, Bo, Cy and Di, whose defeats are stored in that order.
+fn start_easy_week() -> (TestClient, TestClient, TestClient, TestClient, TestClient) {
+  lee = log_in("lee")
+  (ann, bo, cy, di) = (enroll(lee, "ann"), enroll(lee, "bo"), enroll(lee, "cy"), enroll(lee, "di"))
+  expect lee.post("/weeks", sort_three.replace(":3", ":5")).status() == 201
+  for builder in [ann, bo] {
+    expect builder.put("/weeks/1/my-machine", `{"gates":[]}`).status() == 200
+  }
+
+  close_building(lee)
+  (lee, ann, bo, cy, di)
+}
+
+// Each number from 0 to 118 gives a different order of five marbles, and none is sorted.
+fn unsorted(number: Int) -> List<Int> {
+  var marbles = List<Int>(), rest = number + 1
+  for weight in 1..=5 {
+    marbles.insert(marbles.size - rest % weight, weight)
+    rest /= weight
+  }
+
+  marbles
+}
+
+fn defeat_many(client: TestClient, builder: Str, count: Int) {
+  for i in 0..count {
+    expect attack(client, builder, unsorted(i)).text_at("outcome") == "defeated"
+  }
+}
+
+// What `defeats_on` should find after `defeat_many`.
+fn sent_by(name: Str, count: Int) -> List<Text> {
+  List.filled_by(count, i => {
+    points = if i == 0 { 10 } else { 1 }
+    json.object().put("attacker", name).put("marbles", unsorted(i)).put("points", points).finish()
+  })
+}
+
+fn defeats_on(pages: [Reply]) -> List<Text> {
+  pages
+    .flat_map(page => List.filled_by(page.int_at("defeats.size"), i => page.json_at("defeats.{i}")))
+    .sorted()
+}
+
+const defeats_of_ann = "/weeks/1/machines/ann/defeats"
+
+test "the pages of defeats have each one that the caller may see, once" {
+  with_server(() => {
+    (lee, ann, bo, cy, di) = start_easy_week()
+    defeat_many(bo, "ann", 70)
+    defeat_many(cy, "ann", 100)
+    defeat_many(di, "ann", 31)
+    defeat_many(di, "bo", 1)
+    everyones = (sent_by("bo", 70) + sent_by("cy", 100) + sent_by("di", 31)).sorted()
+
+    pages = pages_of(lee, defeats_of_ann)
+    expect pages.map(page => page.int_at("defeats.size")) == [100, 100, 1]
+    expect defeats_on(pages) == everyones
+
+    // Hidden defeats take no room on a page, and don't make another seem to follow.
+    for (child, own) in [
+      (ann, sent_by("ann", 0)),
+      (cy, sent_by("cy", 100)),
+      (di, sent_by("di", 31)),
+    ] {
+      own_pages = pages_of(child, defeats_of_ann)
+      expect own_pages.size == 1 and defeats_on(own_pages) == own.sorted()
+    }
+
+    // A leader's cursor is in the middle of Cy's defeats, and opens none of them to Di.
+    borrowed = di.get("{defeats_of_ann}?from={pages[0].text_at("next")}")
+    expect defeats_on([borrowed]) == sent_by("di", 31).sorted()
+
+    reach_weekend(ann)
+    expect defeats_on(pages_of(ann, defeats_of_ann)) == everyones
+  })
+}
+
 // ## The weekend
 
 test "sound machines are ranked, and each failure comes with an order that shows it" {
