@@ -6,7 +6,7 @@ import server/saved_state { Tx }
 import ./state { Defeat, leader_role, Machine, State, Week }
 
 // Who is asking.
-pub check Viewer { id: Text, is_leader: Bool }
+pub check Viewer { pub readonly id: Text, pub readonly is_leader: Bool }
 
 pub fn viewer_for(caller: http.SignedIn<Text>) -> Viewer {
   claim result.id == caller.id and result.is_leader == (caller.role >= leader_role)

@@ -2,9 +2,11 @@
 import error
 import json { Json }
 import server/http { Request, Response, SignedIn }
+import server/members { Members }
 import server/private_rows { Private }
+import server/saved_state { Tx }
 import server/verbs { Verbs }
-import ./access
+import ./access { Viewer }
 import ./accounts
 import ./job { Job }
 import ./judge
@@ -92,20 +94,87 @@ fn attack(
   order: Order,
 ) -> Response {
   database.write(request, caller, (state, tx) => {
-    access.check_is_child(tx)
-    Week { job, .. } = open_for_attacks(state, number, tx.now)
-    builder_id = accounts.id_of(tx.members, builder)
-    access.check_is_rival(tx, builder_id)
-    built = access.machine(state, access.viewer_for(caller), number, builder_id)
-    order.check_suits(job)
-
-    target = Target { number, builder: builder_id, job, gates: built.gates }
-
-    // allow(slow-guard): it reads each gate once, and so does the attack
-    scored = score(edit state, tx.user_id, target, order.marbles)
-    replay = replays.replay_of(job, target.gates, order.marbles)
-    http.json_of(200, AttackResponse { outcome: scored.outcome, points: scored.points, replay })
+    http.json_of(200, play(edit state, tx, access.viewer_for(caller), number, builder, order))
   })
+}
+
+fn play(
+  edit state: State,
+  tx: Tx,
+  viewer: Viewer,
+  number: Int,
+  builder: Str,
+  order: Order,
+) -> AttackResponse {
+  access.check_is_child(tx)
+  Week { job, .. } = open_for_attacks(state, number, tx.now)
+  builder_id = accounts.id_of(tx.members, builder)
+  access.check_is_rival(tx, builder_id)
+  built = access.machine(state, viewer, number, builder_id)
+  order.check_suits(job)
+
+  target = Target { number, builder: builder_id, job, gates: built.gates }
+
+  // allow(slow-guard): it reads each gate once, and so does the attack
+  scored = score(edit state, tx.user_id, target, order.marbles)
+  replay = replays.replay_of(job, target.gates, order.marbles)
+  AttackResponse { outcome: scored.outcome, points: scored.points, replay }
+}
+
+type Answer = replied(AttackResponse) | refused(error.Error)
+
+fn answer_to(
+  take state: State,
+  tx: Tx,
+  viewer: Viewer,
+  number: Int,
+  builder: Str,
+  order: Order,
+) -> Answer {
+  // allow(lost-edit): only the answer is compared
+  :replied(play(edit state, tx, viewer, number, builder, order) catch refusal {
+    return :refused(refusal)
+  })
+}
+
+// Adding, changing or removing another child's defeat makes no difference to the answer that an
+// attack gets, even if it's a refusal. Nothing calls this: it's here to be proved.
+pub fn others_defeats_change_no_answer(
+  edit state: State,
+  tx: Tx,
+  viewer: Viewer,
+  number: Int,
+  builder: Str,
+  order: Order,
+  other_key: DefeatKey,
+  other_row: Private<Defeat>?,
+) -> ProofOnly<Bool> fails nothing {
+  claim result
+
+  (_, _, sender, _) = other_key
+  if sender == tx.user_id { return proof_only(true) }
+
+  before = answer_to(copy state, tx, viewer, number, builder, order)
+  if other_row is some(row) {
+    state.defeats.put(other_key, row)
+  } else {
+    state.defeats.remove(other_key)
+  }
+
+  // An attack reads only its sender's rows, and how many there are.
+  prove every key: DefeatKey {
+    if key.2 == tx.user_id {
+      identical(state.defeats.row(key), (old state).defeats.row(key))
+    }
+  }
+
+  prove every id: Text {
+    state.defeats.count_in(:under((number, id, tx.user_id)))
+      == (old state).defeats.count_in(:under((number, id, tx.user_id)))
+  }
+
+  after = answer_to(copy state, tx, viewer, number, builder, order)
+  proof_only(identical(before, after))
 }
 
 // `attacker` is none for a child who has left the club.
@@ -114,7 +183,6 @@ data DefeatsResponse { defeats: List<DefeatResponse>, next: Text? }
 DefeatResponse is Json { writes_null = true }
 DefeatsResponse is Json { writes_null = true }
 
-// Lists the defeats of one machine that the caller may see.
 fn list_defeats(
   caller: SignedIn<Text>,
   request: Request,
@@ -122,17 +190,36 @@ fn list_defeats(
   builder: Str,
   cursor: Cursor,
 ) -> DefeatsResponse {
-  club = database.members()
+  (club, viewer) = (database.members(), access.viewer_for(caller))
   builder_id = accounts.id_of(club, builder)
-  database.read(request, state => {
-    (viewer, week) = (access.viewer_for(caller), error.found(state.weeks.get(number)))
-    _ = access.machine(state, viewer, number, builder_id)
-    rows = state.defeats.all().under((number, builder_id))
-    page = rows.page(cursor.from, page_size, (_, stored) => {
-      Defeat { marbles, points: earned } = try access.read_defeat(viewer, week, stored)
-      DefeatResponse { attacker: club.get(stored.owner)?.name, marbles, points: earned }
-    })
+  database.read(request, state => page_of_defeats(state, club, viewer, number, builder_id, cursor))
+}
 
-    DefeatsResponse { defeats: page.items, next: page.next }
+// Lists the defeats of one machine that the viewer may see.
+fn page_of_defeats(
+  state: State,
+  club: Members,
+  viewer: Viewer,
+  number: Int,
+  builder_id: Str,
+  cursor: Cursor,
+) -> DefeatsResponse {
+  // Until the judging, a child is shown only marbles that they sent.
+  claim if succeeds and not viewer.is_leader and state.weeks.row(number)?.phase != :judged {
+    every shown in result.defeats {
+      any key: DefeatKey {
+        state.defeats.row(key)?.read(private_rows.read_as(viewer.id))?.marbles == shown.marbles
+      }
+    }
+  }
+
+  week = error.found(state.weeks.get(number))
+  _ = access.machine(state, viewer, number, builder_id)
+  rows = state.defeats.all().under((number, builder_id))
+  page = rows.page(cursor.from, page_size, (_, stored) => {
+    Defeat { marbles, points: earned } = try access.read_defeat(viewer, week, stored)
+    DefeatResponse { attacker: club.get(stored.owner)?.name, marbles, points: earned }
   })
+
+  DefeatsResponse { defeats: page.items, next: page.next }
 }

@@ -576,6 +576,47 @@ test "no route tells a child what another has built, or whether they have" {
   })
 }
 
+// The ladder shows Cy's points, so her secret attack earns 1 in both worlds. Her orders are the
+// first and the last that the store could keep, on either side of the cursor.
+test "no reply tells a child which marbles another sent, or at whose machine" {
+  set_time_limit(5m)
+  other_target = each("ann", "bo")
+  two_worlds.run(with_server, worlds => {
+    (lee, ann, bo, cy, di) = start_easy_week()
+    defeat_many(bo, "ann", 99)
+    defeat_many(cy, "ann", 2)
+    defeat_many(cy, "bo", 1)
+    among_cys = lee.get(defeats_of_ann).text_at("next")
+    (first, last) = ([1, 1, 1, 2, 1], [5, 4, 3, 2, 1])
+    _ = worlds.secretly_either(
+      owner: cy,
+      outsiders: [ann, bo, di, anonymous()],
+      () => attack(cy, "ann", first),
+      () => attack(cy, other_target, last),
+    )
+
+    // Bo fills his page and his quota. Then everyone guesses Cy's marbles.
+    expect scored(attack(bo, "ann", unsorted(99))) == "defeated 1"
+    for marbles in [first, last] {
+      expect attack(bo, "ann", marbles).text_at("error") == "enough"
+      for child in [ann, bo, di] {
+        for builder in ["ann", "bo"] {
+          _ = child.post("/weeks/1/machines/{builder}/replay", order(marbles))
+          _ = attack(child, builder, marbles)
+        }
+      }
+    }
+
+    for child in [ann, bo, di] { expect child.delete("/weeks/1/my-machine").status() == 409 }
+    expect anonymous().delete("/weeks/1/my-machine").status() == 401
+    worlds.also_get([
+      defeats_of_ann,
+      "{defeats_of_ann}?from={among_cys}",
+      "/weeks/1/machines/bo/defeats",
+    ])
+  })
+}
+
 test "no sequence of requests breaks a rule or gets a 500" (seed: request_search.Seed) {
   request_search.run(with_server, seed, set_up_club)
 }
