@@ -10,7 +10,43 @@ pub fn add_routes(edit router: http.Router<Text>) { router.read("GET /ladder", s
 data Rung { place: Int, name: Text, points: Int, from_attacks: Int, from_machines: Int }
 data Ladder is Json { ladder: List<Rung> }
 
-// Children with equal points share a place, and are listed in the order that they joined.
+// Children with equal points share a place, and stay in the order that they joined.
+fn give_places(edit rungs: List<Rung>) {
+  claim is_permutation(
+    rungs.map(it => Rung { ..it, place: 1 }),
+    (old rungs).map(it => Rung { ..it, place: 1 }),
+  )
+  claim every i in 1..rungs.size { rungs[i - 1].points >= rungs[i].points }
+
+  // The children above a place are just those who have more points.
+  claim every rung in rungs {
+    rung.place >= 1
+      and every i in 0..rungs.size { (i + 1 < rung.place) == (rungs[i].points > rung.points) }
+  }
+
+  rungs.sort_by(rung => -rung.points)
+  spec sorted = rungs
+  for at in 0..rungs.size {
+    invariant rungs.size == sorted.size and every i in 0..rungs.size {
+      identical(rungs[i], Rung { ..sorted[i], place: rungs[i].place })
+    }
+
+    invariant every j in 0..at {
+      rungs[j].place >= 1 and every i in 0..rungs.size {
+        (i + 1 < rungs[j].place) == (sorted[i].points > sorted[j].points)
+      }
+    }
+
+    is_tied = at > 0 and rungs[at].points == rungs[at - 1].points
+    rungs[at].place = if is_tied { rungs[at - 1].place } else { at + 1 }
+  }
+
+  prove identical(
+    rungs.map(it => Rung { ..it, place: 1 }),
+    sorted.map(it => Rung { ..it, place: 1 }),
+  )
+}
+
 fn show(_: SignedIn<Text>, request: Request) -> Ladder {
   children = accounts.children(database.members())
   var rungs = database.read(request, state => children.map(child => {
@@ -25,11 +61,6 @@ fn show(_: SignedIn<Text>, request: Request) -> Ladder {
     }
   }))
 
-  rungs.sort_by(rung => -rung.points)
-  for at in 1..rungs.size {
-    is_tied = rungs[at].points == rungs[at - 1].points
-    rungs[at].place = if is_tied { rungs[at - 1].place } else { at + 1 }
-  }
-
+  give_places(edit rungs)
   Ladder { ladder: rungs }
 }
