@@ -120,7 +120,7 @@ proof fn pair_is_in_order(job: Job, gates: [Gate], marbles: [Int], i: Int, j: In
   pattern = pattern_of(marbles, threshold)
   prove is_pattern(pattern) and begins_with(pattern, [])
   pattern_follows(gates, marbles, threshold, i + 1)
-  pattern_follows(gates, marbles, threshold, j + 1)
+  pattern_follows(gates, marbles, threshold, j + 1)  // The same goes for the other track.
 
   // Track i is heavy in the pattern's row, so track j has to be, and it weighs at least as much.
   prove if job.orders(i, j) { row_out(gates, pattern)[i] <= row_out(gates, pattern)[j] }

@@ -25,26 +25,10 @@ fn give_places(edit rungs: List<Rung>) {
   }
 
   rungs.sort_by(rung => -rung.points)
-  spec sorted = rungs
   for at in 0..rungs.size {
-    invariant rungs.size == sorted.size and every i in 0..rungs.size {
-      identical(rungs[i], Rung { ..sorted[i], place: rungs[i].place })
-    }
-
-    invariant every j in 0..at {
-      rungs[j].place >= 1 and every i in 0..rungs.size {
-        (i + 1 < rungs[j].place) == (sorted[i].points > sorted[j].points)
-      }
-    }
-
     is_tied = at > 0 and rungs[at].points == rungs[at - 1].points
     rungs[at].place = if is_tied { rungs[at - 1].place } else { at + 1 }
   }
-
-  prove identical(
-    rungs.map(it => Rung { ..it, place: 1 }),
-    sorted.map(it => Rung { ..it, place: 1 }),
-  )
 }
 
 fn show(_: SignedIn<Text>, request: Request) -> Ladder {

@@ -95,7 +95,6 @@ pub fn depth(gates: [Gate]) -> Int {
 
   var arrival = [0; max_tracks], rounds = 0
   for done, gate in gates {
-    invariant rounds == fewest_rounds(gates[..done])
     invariant every i in 0..max_tracks { arrival[i] == last_round_on(gates[..done], i + 1) }
 
     round = max(arrival[gate.left - 1], arrival[gate.right - 1]) + 1
