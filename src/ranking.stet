@@ -52,15 +52,24 @@ spec fn are_ranked_fairly(a: Verdict, b: Verdict) -> Bool {
   (rank < other_rank) == is_better(a.measure, b.measure)
 }
 
+spec fn better_than(verdicts: [Verdict], measure: Measure) -> Int {
+  verdicts.count(other => other.finding is :sound(_) and is_better(other.measure, measure))
+}
+
 // A rank is one more than the number of sound machines that are better.
 pub spec fn are_numbered(verdicts: [Verdict]) -> Bool {
   every verdict in verdicts {
-    if verdict.finding is :sound(rank) {
-      rank
-        == 1
-          + verdicts.count(it => it.finding is :sound(_) and is_better(it.measure, verdict.measure))
-    }
+    if verdict.finding is :sound(rank) { rank == 1 + better_than(verdicts, verdict.measure) }
   }
+}
+
+// Saved ranks are numbered that way, so none of them puts a machine behind a worse one.
+pub proof fn numbered_ranks_are_fair(verdicts: [Verdict], a: Verdict, b: Verdict) {
+  require are_numbered(verdicts), verdicts.has(a), verdicts.has(b)
+  claim are_ranked_fairly(a, b)
+
+  fewer_are_better(verdicts, a, b)
+  fewer_are_better(verdicts, b, a)
 }
 
 // Tests `are_numbered`, without the code that gave the ranks.
@@ -70,10 +79,11 @@ pub fn has_right_ranks(verdicts: [Verdict]) -> Bool {
   verdicts.all(verdict => {
     :sound(rank) = verdict.finding else return true
     Measure { size, depth } = verdict.measure
-    rank
-      == 1 + verdicts.count(other => {
-        other.finding is :sound(_) and (other.measure.size, other.measure.depth) < (size, depth)
-      })
+    better = verdicts.count(other => {
+      other.finding is :sound(_) and (other.measure.size, other.measure.depth) < (size, depth)
+    })
+
+    rank == 1 + better
   })
 }
 
@@ -132,4 +142,15 @@ proof fn fewer_beat_the_better(sound: [Measure], a: Measure, b: Measure) {
   claim if a.beats(b) and sound.has(a) { beat_a < beat_b }
 
   if sound.size > 0 { fewer_beat_the_better(sound[..sound.size - 1], a, b) }
+}
+
+proof fn fewer_are_better(verdicts: [Verdict], a: Verdict, b: Verdict) {
+  spec above_a = better_than(verdicts, a.measure)
+  spec above_b = better_than(verdicts, b.measure)
+  claim if not is_better(b.measure, a.measure) { above_a <= above_b }
+  claim if is_better(a.measure, b.measure) and a.finding is :sound(_) and verdicts.has(a) {
+    above_a < above_b
+  }
+
+  if verdicts.size > 0 { fewer_are_better(verdicts[..verdicts.size - 1], a, b) }
 }
