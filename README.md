@@ -85,26 +85,47 @@ weeks and defeats come 100 at a time: pass a reply's `next` as `?from=`.
 | `GET /ladder` | members | Each child's points from all weeks |
 
 ## What's proved
-- A machine that's judged sound does its job for every order of marbles, of any weights, and so for
-  every light-and-heavy pattern. Any other verdict comes with an order that defeats the machine.
-- Every row of a replay has exactly the marbles that went in. It shows a mistake just when the order
-  defeats the machine.
+Of the stored data, whichever route or job changes it:
+- Each machine of a judged week has one result, under its own builder, and there are no others.
+  Results never change.
+- A machine that's called sound does its job for every order of marbles, of any weights, and so for
+  every light-and-heavy pattern. Any other comes with an order that defeats it.
+- A result has its machine's size and depth, and that depth is the fewest rounds in which the machine
+  can finish. A rank is one more than the number of better sound machines, so the smaller ranks
+  ahead, then the shallower, and equal ones tie.
 - Two orders count as one attack just when their marbles compare the same way. An attack that has
   scored can't score again, and one is only saved if it defeats another child's machine while
-  attacks are open.
-- Only its builder can change a machine, and only until building closes. Until then, a stored machine
-  can be read only for its builder or a leader.
-- Of two sound machines, the smaller ranks ahead, then the shallower, and equal ones tie. A week is
-  never marked judged without a result for each machine, and results never change.
+  attacks are open. A child has at most 100 defeats of one machine.
+- Each defeat and each result is worth just what the table of points says.
+- Only the child who built a machine can change it, and only until building closes. A week never
+  leaves `building` before `closes_at`, or is judged before `judging_at`, by the server's clock.
 
-The proofs trust the library's store and sign-in. The rules about stored data are also checked at
-every change.
+All of that is also checked at every change, except that a sound machine is sound, which would take
+a second judging. The proofs are about changes, so they say nothing of rows that an older release
+saved.
+
+Of the replies:
+- A week's results are shown just when it's judged. They have each saved result once, with its
+  builder's name, and the sound ones go by rank.
+- Every row of a replay has exactly the marbles that went in. It shows a mistake just when the order
+  defeats the machine.
+- Until building closes, a stored machine can be read only for its builder or a leader.
+- Until the judging, a child's list of defeats has only marbles that they sent. The answer to an
+  attack, even a refusal, never depends on another child's defeats.
+- Given each child's total, the ladder keeps them all, in order, and only those with more points are
+  placed above a child.
+
+These stop at the value that a handler returns, before it's written as JSON. They trust each handler
+to pass the real caller and to return that value, and say nothing of how long a reply takes. All the
+proofs trust the library's store and sign-in, and leave out a call that panics, which saves nothing.
 
 ## What's only tested
-Working out a machine's depth, the numbering of ranks, the amounts of points and the ladder's totals,
-saving each verdict under the right builder, writing replies as JSON, the date of the weekend, moving
-a week on at its deadlines, who may manage accounts, that no reply hints at a hidden machine, and
-that crashes, disk faults and simultaneous attacks lose nothing and score nothing twice.
+- That valid requests are accepted, and that a week does move on once its deadline has come.
+- That no other reply hints at a hidden machine or at another child's marbles, as through a page's
+  `next`. These tests run the server with and without the secret, and compare what others are sent.
+- That the pages of weeks and of defeats have each row once.
+- The ladder's totals, writing replies as JSON, the date of the weekend, and who may manage accounts.
+- That crashes, disk faults and simultaneous attacks lose nothing and score nothing twice.
 
 test/one_week.stet plays a week on the built server, and slow/full_club.stet does that with 499
-children. Judging 499 of the largest machines takes about a quarter of a second.
+children. Judging 499 of the largest machines takes from a quarter to a half of a second.

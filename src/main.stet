@@ -2,13 +2,18 @@
 //
 // What must never happen, and what stops it:
 // - A machine that can be defeated is called sound, or one fails with no order to show it. The
-//   claims in judge.stet and ranking.stet.
+//   claims in judge.stet and ranking.stet, then `State.rules` for what's saved, and the claims in
+//   results.stet for what's shown.
 // - A replay loses or duplicates a marble. The claims in machine.stet and replays.stet.
 // - An attack scores twice, or without being a real defeat. A defeat's key is its shape
 //   (shape.stet), and `State.rules` lets that row be saved once.
 // - A child sees another's machine early. The claims in access.stet, and the one below.
+// - A child learns another's marbles early. The same, and the claims in attacks.stet. Any module
+//   can read the shape in a defeat's key, so main.tests also compares every route in two worlds.
 // - A machine changes after building closes, or a result changes at all. `State.rules`.
-// - A sound machine ranks behind a worse one. The claims in ranking.stet.
+// - A week moves on before its deadline, or anything earns the wrong points. `State.rules`.
+// - A sound machine ranks behind a worse one. `State.rules`, and the claims in ranking.stet and on
+//   `machine.depth`.
 
 import cores
 import settings
