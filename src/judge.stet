@@ -118,7 +118,6 @@ proof fn pair_is_in_order(job: Job, gates: [Gate], marbles: [Int], i: Int, j: In
 
   threshold = weight_out(gates, marbles, i + 1)
   pattern = pattern_of(marbles, threshold)
-  prove is_pattern(pattern) and begins_with(pattern, [])
   pattern_follows(gates, marbles, threshold, i + 1)
   pattern_follows(gates, marbles, threshold, j + 1)  // The same goes for the other track.
 

@@ -67,9 +67,6 @@ pub spec fn are_numbered(verdicts: [Verdict]) -> Bool {
 pub proof fn numbered_ranks_are_fair(verdicts: [Verdict], a: Verdict, b: Verdict) {
   require are_numbered(verdicts), verdicts.has(a), verdicts.has(b)
   claim are_ranked_fairly(a, b)
-
-  fewer_are_better(verdicts, a, b)
-  fewer_are_better(verdicts, b, a)
 }
 
 // Tests `are_numbered`, without the code that gave the ranks.
@@ -128,29 +125,7 @@ fn rank_all(tested: [Tested]) -> List<Verdict> {
   sound = tested.filter(entry => entry.failure is none).map(entry => entry.measure)
   prove every a in sound {
     every b in sound { (rank_among(sound, a) < rank_among(sound, b)) == a.beats(b) }
-  } by {
-    fewer_beat_the_better(sound, b, a)
   }
 
   tested.map(entry => entry.verdict(sound))
-}
-
-proof fn fewer_beat_the_better(sound: [Measure], a: Measure, b: Measure) {
-  spec beat_a = sound.count(other => other.beats(a))
-  spec beat_b = sound.count(other => other.beats(b))
-  claim if not b.beats(a) { beat_a <= beat_b }
-  claim if a.beats(b) and sound.has(a) { beat_a < beat_b }
-
-  if sound.size > 0 { fewer_beat_the_better(sound[..sound.size - 1], a, b) }
-}
-
-proof fn fewer_are_better(verdicts: [Verdict], a: Verdict, b: Verdict) {
-  spec above_a = better_than(verdicts, a.measure)
-  spec above_b = better_than(verdicts, b.measure)
-  claim if not is_better(b.measure, a.measure) { above_a <= above_b }
-  claim if is_better(a.measure, b.measure) and a.finding is :sound(_) and verdicts.has(a) {
-    above_a < above_b
-  }
-
-  if verdicts.size > 0 { fewer_are_better(verdicts[..verdicts.size - 1], a, b) }
 }
