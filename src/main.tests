@@ -89,6 +89,24 @@ test "a new password or a removal logs a child out" {
   })
 }
 
+test "a child whose name looks like an email address is treated like any other" {
+  name = each("ann@school.example", "m@x")
+  with_server(() => {
+    (lee, _, bo) = start_week()
+    child = enroll(lee, name)
+    expect child.put("/weeks/1/my-machine", broken).status() == 200
+    expect child.post("/weeks/1/machines/{name}/replay", order([3, 2, 1])).status() == 200
+
+    close_building(bo)
+    expect bo.get("/weeks/1/machines/{name}").int_at("size") == 2
+    expect scored(attack(bo, name, [3, 2, 1])) == "defeated 10"
+    expect bo.get("/weeks/1/machines/{name}/defeats").int_at("defeats.size") == 1
+
+    expect lee.put("/children/{name}/password", `{"password":"a new password"}`).status() == 204
+    expect lee.delete("/children/{name}").status() == 204
+  })
+}
+
 // ## Weeks
 
 test "a leader sets a job, which is judged on the weekend and survives a crash" {
