@@ -31,8 +31,9 @@ fn log_out(caller: SignedIn<Text>, request: Request) -> Response {
   members.log_out(request, caller, database)
 }
 
-// Fails with 404 if nobody has that name.
-pub fn id_of(club: Members, name: Str) -> Text { error.found(club.by_name(name)).id }
+// Fails with 404 if nobody has that name. `by_name` would miss a name with an @ in it, in case a
+// stranger had signed up with that address, but here a leader gives out every name.
+pub fn id_of(club: Members, name: Str) -> Text { error.found(club.any_by_name(name)).id }
 
 pub fn children(club: Members) -> List<members.Member> {
   club.list().items.filter(member => member.role < leader_role)
