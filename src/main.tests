@@ -7,7 +7,8 @@ import server/access_test { Customer }
 import server/request_search
 import server/two_worlds
 import server/scenarios {
-  Reply, TestClient, anonymous, as_user, becomes_true, day, kill, move_clock, start, wait,
+  Reply, TestClient, anonymous, as_user, becomes_true, day, kill, move_clock, power_loss,
+  set_disk_fault, start, wait,
 }
 
 with scenarios
@@ -222,6 +223,25 @@ test "a removed child's machine is withdrawn while building is open" {
       10s,
       () => lee.put("/weeks/1", sort_three.replace(":3", ":2")).status() == 200,
     )
+  })
+}
+
+test "a child who's removed while building is open takes no rank, even if the server then stops" {
+  with_server(() => {
+    (lee, ann, _) = start_week()
+    expect ann.put("/weeks/1/my-machine", sound.replace("[[", "[[1,3],[")).status() == 200
+
+    // On a slow disk, whatever is left until after the reply isn't saved before the power fails.
+    set_disk_fault(:slow(1s))
+    expect lee.delete("/children/bo").status() == 204
+    power_loss()
+    set_disk_fault(:ok)
+    move_clock(day * 8)
+    start([])
+
+    expect becomes_true(10s, () => ann.get("/weeks/1/results").status() == 200)
+    expect ann.get("/weeks/1/results").json_at("sound")
+      == `[{"rank":1,"builder":"ann","size":4,"depth":4,"points":80}]`
   })
 }
 
