@@ -556,6 +556,35 @@ test "whatever fails on the weekend, each machine is judged once" {
   })
 }
 
+// Each write takes a second here, so the server is stopped before, during and after each of them.
+test "whenever a removal is cut short, a child and their unfinished machines go or stay together" {
+  (delay, loses_power) = (each(0ms, 500ms, 1500ms, 2500ms, 3500ms), each(false, true))
+  with_server(() => {
+    (lee, ann, bo) = start_week()
+    expect lee.post("/weeks", sort_three).status() == 201
+    expect bo.put("/weeks/2/my-machine", sound).status() == 200
+
+    set_disk_fault(:slow(1s), optional: true)  // With no delay, nothing reaches the disk.
+    (reply, _) = tasks.all(
+      () => lee.delete("/children/bo"),
+      () => {
+        wait(delay)
+        if loses_power { power_loss() } else { kill() }
+      },
+    )
+
+    set_disk_fault(:ok)
+    move_clock(day * 8)
+    start([])
+    has_left = lee.get("/children").body == `{"children":["ann"]}`
+    if reply.end is :status(204) { expect has_left }
+    for week in [1, 2] {
+      expect becomes_true(10s, () => ann.get("/weeks/{week}/results").status() == 200)
+      expect ann.get("/weeks/{week}/results").int_at("sound.size") == if has_left { 0 } else { 1 }
+    }
+  })
+}
+
 // Starts a week in which each of these children builds a broken machine, and returns its path.
 fn short_week(
   lee: TestClient,
