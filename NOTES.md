@@ -21,8 +21,8 @@ SPEC.md is a short brief, so these were decided here. The owner may want them ot
 3. Marbles are never lost or duplicated in a replay.
 4. Sending the same attack twice earns nothing more, and an attack earns points only if it defeats
    someone else's machine while attacks are open.
-5. No other child can see my machine until building closes. Only I can change it, and after that
-   nobody can.
+5. No other child can see my machine until building closes. Only I can change it, unless a leader
+   removes me, which withdraws it in the same change. After building closes, nobody can.
 6. A sound machine never ranks behind a bigger one, or behind a deeper one of its own size. Results
    are final.
 7. Each machine of a judged week has one result, which is true of it, and no result lacks a machine.

@@ -97,8 +97,10 @@ Of the stored data, whichever route or job changes it:
   scored can't score again, and one is only saved if it defeats another child's machine while
   attacks are open. A child has at most 100 defeats of one machine.
 - Each defeat and each result is worth just what the table of points says.
-- Only the child who built a machine can change it, and only until building closes. A week never
-  leaves `building` before `closes_at`, or is judged before `judging_at`, by the server's clock.
+- A machine changes only until building closes. Only the child who built it can change it, except
+  that a leader can withdraw it if that child is no longer in the club.
+- A week never leaves `building` before `closes_at`, or is judged before `judging_at`, by the
+  server's clock.
 
 All of that is also checked at every change, except that a sound machine is sound, which would take
 a second judging. The proofs are about changes, so they say nothing of rows that an older release
@@ -125,6 +127,7 @@ proofs trust the library's store and sign-in, and leave out a call that panics, 
   `next`. These tests run the server with and without the secret, and compare what others are sent.
 - That the pages of weeks and of defeats have each row once.
 - The ladder's totals, writing replies as JSON, the date of the weekend, and who may manage accounts.
+- That removing a child does withdraw their machines from the open weeks, whenever the server stops.
 - That crashes, disk faults and simultaneous attacks lose nothing and score nothing twice.
 
 test/one_week.stet plays a week on the built server, and slow/full_club.stet does that with 499

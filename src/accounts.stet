@@ -5,7 +5,7 @@ import json { Json }
 import server/http { Anyone, Created, NoLimit, Reply, Request, Response, SignedIn, Staff }
 import server/members { Members }
 import server/verbs { Verbs }
-import ./state { database, leader_role, State }
+import ./state { database, leader_role }
 
 pub fn add_routes(edit router: http.Router<Text>) {
   router.write("POST /logout", log_out)
@@ -18,8 +18,6 @@ pub fn add_routes(edit router: http.Router<Text>) {
     group.write("POST /children", enroll)
     group.write("PUT /children/:name/password", reset_password)
   })
-
-  members.on_removed(edit router, database, State.remove_member)
 }
 
 // server/members limits the guesses itself.
@@ -69,9 +67,10 @@ fn reset_password(leader: Staff<Text>, request: Request, name: Str, new: NewPass
 }
 
 fn remove(leader: Staff<Text>, request: Request, name: Str) -> Response {
-  database.write(request, leader, (_, tx) => {
+  database.write(request, leader, (state, tx) => {
     id = id_of(tx.members, name)
     members.remove_account(edit tx, id, members.as_staff(leader), database)
+    state.remove_member(tx, id)
     http.empty(204)
   })
 }

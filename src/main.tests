@@ -219,10 +219,7 @@ test "a removed child's machine is withdrawn while building is open" {
     (lee, ann, _) = start_week()
     expect ann.delete("/weeks/1/my-machine").status() == 204
     expect lee.delete("/children/bo").status() == 204
-    expect becomes_true(
-      10s,
-      () => lee.put("/weeks/1", sort_three.replace(":3", ":2")).status() == 200,
-    )
+    expect lee.put("/weeks/1", sort_three.replace(":3", ":2")).status() == 200
   })
 }
 

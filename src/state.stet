@@ -109,17 +109,17 @@ pub spec fn State.has_true_results(self) -> Bool {
 
 pub proof fn new_state_has_true_results() { claim State {}.has_true_results() }
 
-// Withdraws a removed child's machines from the weeks that are still being built. The rest of their
-// rows hold no name, and stay so that nobody else's rank or points change. The library calls this
-// as that child.
-pub fn State.remove_member(edit self, edit tx: Tx, _member_id: Str) {
-  if tx.role >= leader_role { panic("a removed member has no role") }
+// Withdraws a removed child's machines from the weeks that are still being built. Call it in the
+// change that removes them, since building may have closed by the next. The rest of their rows hold
+// no name, and stay so that nobody else's rank or points change.
+pub fn State.remove_member(edit self, tx: Tx, id: Str) {
+  require tx.members.get(id) is none
 
   // A new table won't compile until it's listed here.
   State { weeks: _, machines: _, defeats: _, awards: _ } = self
   for number in @weeks.all().keys() {
     if @weeks.get(number) is some(week) and week.is_building(tx.now) {
-      @machines.remove((number, tx.user_id))
+      @machines.remove((number, id))
     }
   }
 }
@@ -176,16 +176,17 @@ pub State is saved_state.Stored {
     kept_same_job = tx.keeps_rule("a job doesn't change under its machines", same_job)
     proved require kept_same_job
 
-    built_in_time = machines.all_changes(before.machines, ((number, builder), _, _) => {
-      builder == tx.user_id
-        and tx.role < leader_role
+    built_in_time = machines.all_changes(before.machines, ((number, builder), _, row) => {
+      is_own = builder == tx.user_id and tx.role < leader_role
+      goes_with_builder = tx.role >= leader_role and row is none and tx.members.get(builder) is none
+      (is_own or goes_with_builder)
         and before.weeks.get(number) is some(week)
         and week.phase == :building
         and tx.now < week.schedule.closes_at
     })
 
     kept_built_in_time = tx.keeps_rule(
-      "only the child who built it changes a machine, until building closes",
+      "a machine changes only by its builder or as they're removed, until building closes",
       built_in_time,
     )
     proved require kept_built_in_time

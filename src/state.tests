@@ -1,5 +1,6 @@
 // These tests break each rule in `State.rules` on purpose. The routes never do, so nothing else
 // would notice if a rule were weakened or removed.
+import server/members
 import ./ranking { Measure }
 
 const early = Moment.epoch()
@@ -27,13 +28,27 @@ fn with_machine(phase: Phase) -> State {
   state
 }
 
-// Returns whether the rules let `user_id` make this edit at the time `now`.
-fn is_allowed(before: State, user_id: Str, now: Moment, make_edit: fn(edit State)) -> Bool {
-  role = if user_id == "leader" { leader_role } else { 0 }
-  var after = copy before, tx = saved_state.fake_tx(user_id, now, role)
+fn tx_for(user_id: Str, now: Moment) -> Tx {
+  saved_state.fake_tx(user_id, now, role: if user_id == "leader" { leader_role } else { 0 })
+}
+
+fn is_allowed_in(before: State, take tx: Tx, make_edit: fn(edit State)) -> Bool {
+  var after = copy before
   make_edit(edit after)
   saved_state.run_rules(before, after, edit tx)
   tx.broken_rule is none
+}
+
+// Returns whether the rules let `user_id` make this edit at the time `now`.
+fn is_allowed(before: State, user_id: Str, now: Moment, make_edit: fn(edit State)) -> Bool {
+  is_allowed_in(before, tx_for(user_id, now), make_edit)
+}
+
+// Returns a club with one member, and the id that the library gave them.
+fn club_of_one() -> (members.Members, Text) {
+  var tx = tx_for("leader", early)
+  member = members.add_account(edit tx, "ann", members.no_password(), database)
+  (tx.members, member.id)
 }
 
 test "only a leader sets a week" {
@@ -81,14 +96,27 @@ test "a week never goes back, skips a phase or disappears" {
   expect not is_allowed(state_in(from), "leader", early, state => state.weeks.remove(1))
 }
 
-test "only its builder changes a machine, and only until building closes" {
+test "only its builder changes a member's machine, and only until building closes" {
+  (club, ann) = club_of_one()
   (who, phase, now) =
-    (each("ann", "bo", "leader", ""), each(Phase.all), each(closes_at - 1ms, closes_at))
-  expected = who == "ann" and phase == :building and now < closes_at
-  expect is_allowed(with_machine(phase), who, now, state => put_machine(edit state, "ann", 3))
-    == expected
+    (each(ann[..], "bo", "leader", ""), each(Phase.all), each(closes_at - 1ms, closes_at))
+  var before = state_in(phase), tx = tx_for(who, now)
+  put_machine(edit before, ann)
+  tx.members = club
+  removes = each(false, true)
+  allowed = is_allowed_in(before, tx, state => {
+    if removes { state.machines.remove((1, ann)) } else { put_machine(edit state, ann, 3) }
+  })
+
+  expect allowed == (who == ann and phase == :building and now < closes_at)
+}
+
+// Ann isn't a member here.
+test "a leader can withdraw a removed child's machine until building closes, but not change it" {
+  (who, phase, now) = (each("bo", "leader", ""), each(Phase.all), each(closes_at - 1ms, closes_at))
+  expect not is_allowed(with_machine(phase), who, now, state => put_machine(edit state, "ann", 3))
   expect is_allowed(with_machine(phase), who, now, state => state.machines.remove((1, "ann")))
-    == expected
+    == (who == "leader" and phase == :building and now < closes_at)
 }
 
 test "a leader has no machine" {
@@ -101,9 +129,11 @@ test "a leader has no machine" {
 }
 
 test "a leader can't remove a machine, even one that's under their own id" {
-  var before = state_in(:building)
-  put_machine(edit before, "leader")
-  expect not is_allowed(before, "leader", early, state => state.machines.remove((1, "leader")))
+  (club, leader) = club_of_one()
+  var before = state_in(:building), tx = saved_state.fake_tx(leader, early, leader_role)
+  put_machine(edit before, leader)
+  tx.members = club
+  expect not is_allowed_in(before, tx, state => state.machines.remove((1, leader)))
 }
 
 test "a machine and its job always fit" {
