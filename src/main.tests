@@ -7,8 +7,8 @@ import server/access_test { Customer }
 import server/request_search
 import server/two_worlds
 import server/scenarios {
-  Reply, TestClient, anonymous, as_user, becomes_true, day, kill, move_clock, power_loss,
-  set_disk_fault, start, wait,
+  Reply, TestClient, anonymous, as_user, becomes_true, count_writes_containing, day, kill,
+  move_clock, power_loss, set_disk_fault, start, wait,
 }
 
 with scenarios
@@ -304,6 +304,16 @@ test "when the same attack is sent several times at once, only one scores" {
     close_building(bo)
     replies = simulate(only: [], () => tasks.map_index(3, i => attack(bo, "ann", [3 + i, 2, 1])))
     expect replies.map(reply => scored(reply)).sorted() == ["defeated 10", "repeat 0", "repeat 0"]
+  })
+}
+
+test "an attack that fails isn't saved, even if it has an idempotency key" {
+  with_server(() => {
+    (_, ann, _) = start_week()
+    close_building(ann)
+    keyed = ann.with_header("idempotency-key", "a new key")
+    expect scored(attack(keyed, "bo", [3, 2, 987_654_321])) == "survived 0"
+    expect count_writes_containing("987654321") == 0
   })
 }
 
