@@ -8,7 +8,7 @@ import server/request_search
 import server/two_worlds
 import server/scenarios {
   Reply, TestClient, anonymous, as_user, becomes_true, count_writes_containing, day, kill,
-  move_clock, power_loss, set_disk_fault, start, wait,
+  move_clock, power_loss, set_disk_fault, start, stored_rows, wait,
 }
 
 with scenarios
@@ -589,6 +589,42 @@ test "whenever a removal is cut short, a child and their unfinished machines go 
       expect becomes_true(10s, () => ann.get("/weeks/{week}/results").status() == 200)
       expect ann.get("/weeks/{week}/results").int_at("sound.size") == if has_left { 0 } else { 1 }
     }
+  })
+}
+
+type Move = build | withdraw | replay | attack_in_vain | defeat | log_in_and_out
+
+// Bo builds in week 2, and attacks in week 1.
+fn make_move(bo: TestClient, move: Move, key: Str) {
+  keyed = bo.with_header("idempotency-key", key)
+  match move {
+    :build => expect keyed.put("/weeks/2/my-machine", sound).status() == 200
+    :withdraw => expect keyed.delete("/weeks/2/my-machine").status() is 204 | 404
+    :replay => expect keyed.post("/weeks/1/machines/ann/replay", order([3, 2, 1])).status() == 200
+    :attack_in_vain => expect scored(attack(keyed, "ann", [1, 2, 3])) == "survived 0"
+    :defeat => expect attack(keyed, "ann", [3, 2, 1]).status() == 200
+    :log_in_and_out => {
+      stranger = anonymous().with_header("idempotency-key", key)
+      session = stranger.post("/login", "name=bo&password=bo+password", :form)
+      leaving = as_user("bo").with_login(session).with_header("idempotency-key", key)
+      expect leaving.post("/logout", "").status() == 204
+    }
+  }
+}
+
+// This counts the library's tables too.
+test "whatever a child sends, the store gains only their machine and their defeats" {
+  moves = [each(Move.all), each(Move.all)]
+  with_server(() => {
+    (lee, _, bo) = start_week()
+    close_building(bo)
+    expect lee.post("/weeks", sort_three.replace("03-03", "03-05")).status() == 201
+    before = stored_rows().size
+    for i, move in moves { make_move(bo, move, "key number {i}") }
+
+    machines = bo.get("/weeks/2/machines").int_at("machines.size")
+    defeats = bo.get(defeats_of_ann).int_at("defeats.size")
+    expect stored_rows().size == before + machines + defeats
   })
 }
 
