@@ -29,6 +29,7 @@ SPEC.md is a short brief, so these were decided here. The owner may want them ot
 8. Machines aren't revealed before `closes_at`, or judged before `judging_at`.
 9. A defeat or a result is worth just what README.md's table of points says.
 10. Until the judging, no reply tells a child which marbles another has sent.
+11. However much a child sends, the store keeps only their sessions, machines and defeats.
 
 ## Other rules
 - One server is one club, of up to 500 members counting its leaders. Enrolling another gets 507.
@@ -36,6 +37,8 @@ SPEC.md is a short brief, so these were decided here. The owner may want them ot
   is refused.
 - A child can defeat one machine in up to 100 different ways, and a new one after that gets 409.
   Attacks that fail cost nothing, and aren't saved. A child needn't have built a machine to attack.
+- `Idempotency-Key` is for a leader's writes. It's ignored on a child's, which run each time, so an
+  attack that's sent again after a lost reply is a `repeat`, and has scored once.
 - An attack's points are on the ladder at once, so others can tell that a child has scored.
 - Leaders see every machine and defeat at any time, and can't build or attack.
 - A leader can change a week's deadlines until building closes, and its job while it has no machines.

@@ -128,6 +128,7 @@ proofs trust the library's store and sign-in, and leave out a call that panics, 
 - That the pages of weeks and of defeats have each row once.
 - The ladder's totals, writing replies as JSON, the date of the weekend, and who may manage accounts.
 - That removing a child does withdraw their machines from the open weeks, whenever the server stops.
+- That a child's requests store nothing but their sessions, machines and defeats.
 - That crashes, disk faults and simultaneous attacks lose nothing and score nothing twice.
 
 test/one_week.stet plays a week on the built server, and slow/full_club.stet does that with 499

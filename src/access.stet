@@ -2,6 +2,7 @@
 import error
 import server/http
 import server/private_rows { Private }
+import server/rules
 import server/saved_state { Tx }
 import ./state { Defeat, leader_role, Machine, State, Week }
 
@@ -12,6 +13,13 @@ pub fn viewer_for(caller: http.SignedIn<Text>) -> Viewer {
   claim result.id == caller.id and result.is_leader == (caller.role >= leader_role)
 
   Viewer { id: caller.id, is_leader: caller.role >= leader_role }
+}
+
+// Who a child's write is made for. The library would keep its reply for a day under each new
+// idempotency key, which would let one child fill the memory. Their writes are safe to repeat
+// anyway.
+pub fn player(caller: http.SignedIn<Text>) -> rules.Actor<Text> {
+  rules.caller(caller).ignore_idempotency_key()
 }
 
 // Fails unless the change is made for a child. Leaders see the machines early, so they don't play.

@@ -93,7 +93,7 @@ fn attack(
   builder: Str,
   order: Order,
 ) -> Response {
-  database.write(request, caller, (state, tx) => {
+  database.write(request, access.player(caller), (state, tx) => {
     http.json_of(200, play(edit state, tx, access.viewer_for(caller), number, builder, order))
   })
 }

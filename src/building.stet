@@ -52,7 +52,7 @@ fn describe(built: Machine) -> MachineResponse {
 
 // Replaces the child's machine, if they have one. Nothing says yet whether it's sound.
 fn build(caller: SignedIn<Text>, request: Request, number: Int, design: Design) -> Response {
-  database.write(request, caller, (state, tx) => {
+  database.write(request, access.player(caller), (state, tx) => {
     access.check_is_child(tx)
     week = weeks.open_for_building(state, number, tx.now)
     built = design.to_machine(week.job)
@@ -62,7 +62,7 @@ fn build(caller: SignedIn<Text>, request: Request, number: Int, design: Design) 
 }
 
 fn withdraw(caller: SignedIn<Text>, request: Request, number: Int) -> Response {
-  database.write(request, caller, (state, tx) => {
+  database.write(request, access.player(caller), (state, tx) => {
     access.check_is_child(tx)
     _ = weeks.open_for_building(state, number, tx.now)
     if not state.machines.has((number, tx.user_id)) { fail error.not_found() }

@@ -14,6 +14,7 @@
 // - A week moves on before its deadline, or anything earns the wrong points. `State.rules`.
 // - A sound machine ranks behind a worse one. `State.rules`, and the claims in ranking.stet and on
 //   `machine.depth`.
+// - One child fills the store. The limits on gates and defeats, and `access.player`.
 
 import cores
 import settings

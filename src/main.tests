@@ -124,6 +124,13 @@ test "a leader sets a job, which is judged on the weekend and survives a crash" 
   })
 }
 
+test "a plan that's sent again with its idempotency key sets just one week" {
+  with_server(() => {
+    keyed = log_in("lee").with_header("idempotency-key", "a new key")
+    for _ in 0..2 { expect keyed.post("/weeks", sort_three).int_at("week") == 1 }
+  })
+}
+
 test "a week with an impossible job or schedule is refused" {
   with_server(() => {
     lee = log_in("lee")
