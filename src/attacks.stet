@@ -217,7 +217,9 @@ fn page_of_defeats(
   _ = access.machine(state, viewer, number, builder_id)
   rows = state.defeats.all().under((number, builder_id))
   page = rows.page(cursor.from, page_size, (_, stored) => {
-    Defeat { marbles, points: earned } = try access.read_defeat(viewer, week, stored)
+    // The time that it took to skip hidden rows would tell how many there are.
+    Defeat { marbles, points: earned } = access.read_defeat(viewer, week, stored)
+      else panic("the viewer may see each row that's walked")
     DefeatResponse { attacker: club.get(stored.owner)?.name, marbles, points: earned }
   })
 
