@@ -125,6 +125,7 @@ proofs trust the library's store and sign-in, and leave out a call that panics, 
 - That valid requests are accepted, and that a week does move on once its deadline has come.
 - That no other reply hints at a hidden machine or at another child's marbles, as through a page's
   `next`. These tests run the server with and without the secret, and compare what others are sent.
+- That a child's list of defeats is as quick however many are hidden from them.
 - That the pages of weeks and of defeats have each row once.
 - The ladder's totals, writing replies as JSON, the date of the weekend, and who may manage accounts.
 - That removing a child does withdraw their machines from the open weeks, whenever the server stops.

@@ -70,10 +70,13 @@ pub fn machine(state: State, viewer: Viewer, number: Int, builder: Str) -> Machi
 
 // Until the judging, an attack is shown only to its sender and to leaders. Anyone else could copy
 // it for points, or pass it to a friend.
+pub fn Viewer.sees_all_defeats(self, week: Week) -> Bool { @is_leader or week.phase == :judged }
+
+// Returns none if the viewer may not see it.
 pub fn read_defeat(viewer: Viewer, week: Week, stored: Private<Defeat>) -> Defeat? {
   claim (result is not none)
     == (stored.owner == viewer.id or viewer.is_leader or week.phase == :judged)
 
-  sees_all = viewer.is_leader or week.phase == :judged
-  stored.read(private_rows.read_as(if sees_all { stored.owner } else { viewer.id }))
+  owner = if viewer.sees_all_defeats(week) { stored.owner } else { viewer.id }
+  stored.read(private_rows.read_as(owner))
 }

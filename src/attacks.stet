@@ -215,13 +215,19 @@ fn page_of_defeats(
 
   week = error.found(state.weeks.get(number))
   _ = access.machine(state, viewer, number, builder_id)
-  rows = state.defeats.all().under((number, builder_id))
-  page = rows.page(cursor.from, page_size, (_, stored) => {
+  rows = if viewer.sees_all_defeats(week) {
+    state.defeats.all().under((number, builder_id))
+  } else {
+    state.defeats.all().under((number, builder_id, viewer.id))
+  }
+
+  page = rows.page(cursor.from, page_size, (_, stored) => stored)
+  defeats = page.items.map(stored => {
     // The time that it took to skip hidden rows would tell how many there are.
     Defeat { marbles, points: earned } = access.read_defeat(viewer, week, stored)
       else panic("the viewer may see each row that's walked")
     DefeatResponse { attacker: club.get(stored.owner)?.name, marbles, points: earned }
   })
 
-  DefeatsResponse { defeats: page.items, next: page.next }
+  DefeatsResponse { defeats, next: page.next }
 }
