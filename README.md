@@ -109,8 +109,8 @@ saved.
 Of the replies:
 - A week's results are shown just when it's judged. They have each saved result once, with its
   builder's name, and the sound ones go by rank.
-- Every row of a replay has exactly the marbles that went in. It shows a mistake just when the order
-  defeats the machine.
+- Every row of a replay has exactly the marbles that went in, where the gates so far have put them.
+  It says truly which gates swapped, and shows a mistake just when the order defeats the machine.
 - Until building closes, a stored machine can be read only for its builder or a leader.
 - Until the judging, a child's list of defeats has only marbles that they sent. The answer to an
   attack, even a refusal, never depends on another child's defeats.

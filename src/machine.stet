@@ -49,6 +49,12 @@ pub fn run(gates: [Gate], marbles: [Int]) -> List<Int> {
 // `marbles` is the row just after the gate.
 pub data Step { gate: Gate, swapped: Bool, marbles: List<Int> }
 
+// The marble that reaches the gate at this position on the left is the heavier of its two.
+pub spec fn swaps(gates: [Gate], marbles: [Int], at: Int) -> Bool {
+  gate = gates.get(at) else return false
+  weight_out(gates[..at], marbles, gate.left) > weight_out(gates[..at], marbles, gate.right)
+}
+
 // Returns what happens at each gate.
 pub fn replay(gates: [Gate], marbles: [Int]) -> List<Step> {
   require fits(gates, marbles.size)
@@ -56,6 +62,8 @@ pub fn replay(gates: [Gate], marbles: [Int]) -> List<Step> {
   claim every i in 0..gates.size {
     result[i].gate == gates[i] and comes_out(gates[..i + 1], marbles, result[i].marbles)
   }
+
+  claim every i in 0..gates.size { result[i].swapped == swaps(gates, marbles, i) }
 
   // No marble is lost or duplicated.
   claim every step in result { is_permutation(step.marbles, marbles) }

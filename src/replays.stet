@@ -36,6 +36,16 @@ pub fn replay_of(job: Job, gates: [Gate], marbles: [Int]) -> Replay {
   claim result.steps.size == gates.size
   claim every step in result.steps { is_permutation(step.marbles, marbles) }
 
+  // It shows what each gate really does, and what really comes out.
+  claim every i in 0..gates.size {
+    step = result.steps[i]
+    step.gate == (Int(gates[i].left), Int(gates[i].right))
+      and step.swapped == machine.swaps(gates, marbles, i)
+      and machine.comes_out(gates[..i + 1], marbles, step.marbles)
+  }
+
+  claim machine.comes_out(gates, marbles, result.end)
+
   // It shows a mistake just when the order defeats the machine.
   claim (result.mistake is none) == judge.handles(job, gates, marbles)
 
