@@ -111,6 +111,8 @@ Of the replies:
   builder's name, and the sound ones go by rank.
 - Every row of a replay has exactly the marbles that went in, where the gates so far have put them.
   It says truly which gates swapped, and shows a mistake just when the order defeats the machine.
+- Given the machine and its job, an attack's `outcome` is true, and its `points` are those that were
+  saved.
 - Until building closes, a stored machine can be read only for its builder or a leader.
 - Until the judging, a child's list of defeats has only marbles that they sent. The answer to an
   attack, even a refusal, never depends on another child's defeats.

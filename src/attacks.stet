@@ -35,14 +35,19 @@ data Target { number: Int, builder: Text, job: Job, gates: List<Gate> }
 fn score(edit state: State, attacker: Str, target: Target, marbles: [Int]) -> Score {
   require machine.fits(target.gates, target.job.tracks), marbles.size == target.job.tracks
 
-  // An attack earns points just when it defeats the machine and hasn't been sent before.
+  // An attack earns points just when it defeats the machine and hasn't been sent before. The child
+  // is told which it was, and the points that were saved.
   claim if succeeds {
     key = (target.number, target.builder, attacker, shape_of(marbles))
     is_defeat = not judge.handles(target.job, target.gates, marbles)
     if is_defeat and (old state).defeats.row(key) is none {
-      result.points > 0 and state.defeats.row(key) is not none
+      result.outcome == :defeated
+        and result.points > 0
+        and state.defeats.row(key)?.read(private_rows.read_as(attacker))?.points == result.points
     } else {
-      result.points == 0 and identical(state, old state)
+      result.outcome == (if is_defeat { :repeat } else { :survived })
+        and result.points == 0
+        and identical(state, old state)
     }
   }
 
