@@ -7,7 +7,7 @@
 // - A replay loses or duplicates a marble. The claims in machine.stet and replays.stet.
 // - An attack scores twice, or without being a real defeat. A defeat's key is its shape
 //   (shape.stet), and `State.rules` lets that row be saved once.
-// - A child sees another's machine early. The claims in access.stet, and the one below.
+// - A child sees another's machine early. The claims in access.stet, and those below.
 // - A child learns another's marbles early. The same, and the claims in attacks.stet. Any module
 //   can read the shape in a defeat's key, so main.tests also compares every route in two worlds.
 // - A machine changes after building closes, or a result changes at all. `State.rules`.
@@ -43,6 +43,9 @@ claim never uses private_rows.read_as except [
   access.read_revealed,
   state.State.rules,
 ]
+
+// This needs no Reader, so it's kept to the index that adds up each child's points.
+claim never uses private_rows.Private.read_for_index except [state.DefeatIndexes.add_keys]
 
 // The whole club is judged in one change, and fits on one ladder.
 const max_members = 500
