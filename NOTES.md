@@ -13,6 +13,17 @@ SPEC.md is a short brief, so these were decided here. The owner may want them ot
   may name another time, even on a weekday, as for a holiday camp.
 - **Who may join?** Only those whom a leader enrolls, since a child with a second account could build
   a bad machine and attack it. The leader sets their passwords, and so could sign in as any of them.
+- **Should attacking outweigh building?** A child can take 109 points from each badly broken machine,
+  where first place earns 80. So whoever scripts their attacks tops the ladder. A lower cap on
+  defeats would change that.
+- **Should the ladder hold back attack points until the judging?** It shows them at once, so others
+  can tell when a child has scored, and whether it was a first defeat.
+- **How does a leader leave?** No route changes a leader's password or removes one. So a former
+  leader, or a child who learns the password, keeps full access. It would take a higher role.
+- **May a leader move the judging once building has closed?** Not now, so a week whose `judging_at`
+  has the wrong year can't be put right. Allowing it would let them cut the attacks short.
+- **Does the club share one address?** Wrong passwords are limited by name and address. So a child
+  who keeps guessing can stop a classmate from logging in there, though not end their session.
 
 ## Rules that must always hold
 1. A machine is called sound only if it passes every light-and-heavy pattern, so nobody can defeat a
@@ -39,7 +50,7 @@ SPEC.md is a short brief, so these were decided here. The owner may want them ot
   Attacks that fail cost nothing, and aren't saved. A child needn't have built a machine to attack.
 - `Idempotency-Key` is for a leader's writes. It's ignored on a child's, which run each time, so an
   attack that's sent again after a lost reply is a `repeat`, and has scored once.
-- An attack's points are on the ladder at once, so others can tell that a child has scored.
+- An attack's points are on the ladder at once.
 - Leaders see every machine and defeat at any time, and can't build or attack.
 - A leader can change a week's deadlines until building closes, and its job while it has no machines.
   A week can't be deleted. Weeks may overlap.
