@@ -13,8 +13,29 @@ import server/scenarios {
 
 with scenarios
 
-fn with_server(scene: fn()) {
-  scenarios.run(main, settings: ["LEADER_NAME=lee", "LEADER_PASSWORD=lee password"], scene)
+const first_leader: List<Text> = ["LEADER_NAME=lee", "LEADER_PASSWORD=lee password"]
+
+fn with_server(scene: fn()) { scenarios.run(main, settings: first_leader, scene) }
+
+// test/old_data was saved by the release that let a child defeat one machine a hundred ways. Week 1
+// sorts five tracks, and its attacks are open until the weekend. Ann's and Bo's machines have no
+// gates. As if by `defeat_many`, Bo has beaten Ann's 15 ways and Cy 100, and Ann has beaten
+// Bo's 99.
+const old_header: [u8] = embed "../test/old_data/state.0"
+const old_journal: [u8] = embed "../test/old_data/state.1"
+const old_end: [u8] = embed "../test/old_data/state.end"
+
+fn with_old_data(scene: fn()) {
+  scenarios.run(
+    main,
+    settings: first_leader,
+    files: [
+      ("data/state.0", old_header),
+      ("data/state.1", old_journal),
+      ("data/state.end", old_end),
+    ],
+    scene,
+  )
 }
 
 fn log_in(name: Str) -> TestClient {
@@ -25,6 +46,13 @@ fn log_in(name: Str) -> TestClient {
 fn enroll(leader: TestClient, name: Str) -> TestClient {
   child = json.object().put("name", name).put("password", "{name} password").finish()
   expect leader.post("/children", child).status() == 201
+  log_in(name)
+}
+
+// For a child in the old data, since a scene can't check a real password's hash.
+fn welcome_back(leader: TestClient, name: Str) -> TestClient {
+  password = json.object().put("password", "{name} password").finish()
+  expect leader.put("/children/{name}/password", password).status() == 204
   log_in(name)
 }
 
@@ -382,18 +410,12 @@ test "a page's cursor outlasts a new week and a restart, and a bad one gets the 
   })
 }
 
-// Opens the attacks on five tracks, where Ann's and Bo's machines have no gates. Returns the
-// leader, and then Ann, Bo, Cy and Di, whose defeats are stored in that order.
-fn start_easy_week() -> (TestClient, TestClient, TestClient, TestClient, TestClient) {
+// Returns the leader, and then the old data's Ann, Bo, Cy and Di, whose defeats are stored in that
+// order, and before any newcomer's.
+fn resume_old_week() -> (TestClient, TestClient, TestClient, TestClient, TestClient) {
   lee = log_in("lee")
-  (ann, bo, cy, di) = (enroll(lee, "ann"), enroll(lee, "bo"), enroll(lee, "cy"), enroll(lee, "di"))
-  expect lee.post("/weeks", sort_three.replace(":3", ":5")).status() == 201
-  for builder in [ann, bo] {
-    expect builder.put("/weeks/1/my-machine", `{"gates":[]}`).status() == 200
-  }
-
-  close_building(lee)
-  (lee, ann, bo, cy, di)
+  (ann, bo) = (welcome_back(lee, "ann"), welcome_back(lee, "bo"))
+  (lee, ann, bo, welcome_back(lee, "cy"), welcome_back(lee, "di"))
 }
 
 // Each number from 0 to 118 gives a different order of five marbles, and none is sorted.
@@ -428,16 +450,20 @@ fn defeats_on(pages: [Reply]) -> List<Text> {
 }
 
 const defeats_of_ann = "/weeks/1/machines/ann/defeats"
+const defeats_of_bo = "/weeks/1/machines/bo/defeats"
 
 test "the pages of defeats have each one that the caller may see, once" {
-  with_server(() => {
-    (lee, ann, bo, cy, di) = start_easy_week()
-    defeat_many(bo, "ann", 70)
-    defeat_many(cy, "ann", 100)
-    defeat_many(di, "ann", 31)
+  with_old_data(() => {
+    (lee, ann, _, cy, di) = resume_old_week()
+    defeat_many(di, "ann", 6)
     defeat_many(di, "bo", 1)
-    everyones = (sent_by("bo", 70) + sent_by("cy", 100) + sent_by("di", 31)).sorted()
+    var everyones = sent_by("bo", 15) + sent_by("cy", 100) + sent_by("di", 6)
+    for i in 0..8 {
+      defeat_many(enroll(lee, "child{i}"), "ann", 10)
+      everyones += sent_by("child{i}", 10)
+    }
 
+    everyones.sort()
     pages = pages_of(lee, defeats_of_ann)
     expect pages.map(page => page.int_at("defeats.size")) == [100, 100, 1]
     expect defeats_on(pages) == everyones
@@ -446,7 +472,7 @@ test "the pages of defeats have each one that the caller may see, once" {
     for (child, own) in [
       (ann, sent_by("ann", 0)),
       (cy, sent_by("cy", 100)),
-      (di, sent_by("di", 31)),
+      (di, sent_by("di", 6)),
     ] {
       own_pages = pages_of(child, defeats_of_ann)
       expect own_pages.size == 1 and defeats_on(own_pages) == own.sorted()
@@ -454,9 +480,9 @@ test "the pages of defeats have each one that the caller may see, once" {
 
     // A leader's cursor is in the middle of Cy's defeats, and opens none of them to Di.
     borrowed = di.get("{defeats_of_ann}?from={pages[0].text_at("next")}")
-    expect defeats_on([borrowed]) == sent_by("di", 31).sorted()
+    expect defeats_on([borrowed]) == sent_by("di", 6).sorted()
 
-    reach_weekend(ann)
+    skip_to("judged", day * 6, ann)
     expect defeats_on(pages_of(ann, defeats_of_ann)) == everyones
   })
 }
@@ -693,30 +719,29 @@ test "no route tells a child what another has built, or whether they have" {
   })
 }
 
-// The ladder shows Cy's points, so her secret attack earns 1 in both worlds. Her orders are the
+// The ladder shows Di's points, so her secret attack earns 1 in both worlds. Her orders are the
 // first and the last that the store could keep, on either side of the cursor.
 test "no reply tells a child which marbles another sent, or at whose machine" {
   set_time_limit(5m)
-  other_target = each("ann", "bo")
-  two_worlds.run(with_server, worlds => {
-    (lee, ann, bo, cy, di) = start_easy_week()
-    defeat_many(bo, "ann", 99)
-    defeat_many(cy, "ann", 2)
-    defeat_many(cy, "bo", 1)
-    among_cys = lee.get(defeats_of_ann).text_at("next")
+  other_target = each("bo", "ann")
+  two_worlds.run(with_old_data, worlds => {
+    (lee, ann, bo, cy, di) = resume_old_week()
+    defeat_many(di, "bo", 2)
+    defeat_many(di, "ann", 1)
+    among_dis = lee.get(defeats_of_bo).text_at("next")
     (first, last) = ([1, 1, 1, 2, 1], [5, 4, 3, 2, 1])
     _ = worlds.secretly_either(
-      owner: cy,
-      outsiders: [ann, bo, di, anonymous()],
-      () => attack(cy, "ann", first),
-      () => attack(cy, other_target, last),
+      owner: di,
+      outsiders: [ann, bo, cy, anonymous()],
+      () => attack(di, "bo", first),
+      () => attack(di, other_target, last),
     )
 
-    // Bo fills his page and his quota. Then everyone guesses Cy's marbles.
-    expect scored(attack(bo, "ann", unsorted(99))) == "defeated 1"
+    // Ann fills her page and her quota. Then everyone guesses Di's marbles.
+    expect scored(attack(ann, "bo", unsorted(99))) == "defeated 1"
     for marbles in [first, last] {
-      expect attack(bo, "ann", marbles).text_at("error") == "enough"
-      for child in [ann, bo, di] {
+      expect attack(ann, "bo", marbles).text_at("error") == "enough"
+      for child in [ann, bo, cy] {
         for builder in ["ann", "bo"] {
           _ = child.post("/weeks/1/machines/{builder}/replay", order(marbles))
           _ = attack(child, builder, marbles)
@@ -724,13 +749,12 @@ test "no reply tells a child which marbles another sent, or at whose machine" {
       }
     }
 
-    for child in [ann, bo, di] { expect child.delete("/weeks/1/my-machine").status() == 409 }
-    expect anonymous().delete("/weeks/1/my-machine").status() == 401
-    worlds.also_get([
-      defeats_of_ann,
-      "{defeats_of_ann}?from={among_cys}",
-      "/weeks/1/machines/bo/defeats",
-    ])
+    for (outsider, status) in [(ann, 409), (bo, 409), (cy, 409), (anonymous(), 401)] {
+      expect outsider.put("/weeks/1/my-machine", sound).status() == status
+      expect outsider.delete("/weeks/1/my-machine").status() == status
+    }
+
+    worlds.also_get([defeats_of_bo, "{defeats_of_bo}?from={among_dis}", defeats_of_ann])
   })
 }
 

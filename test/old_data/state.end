@@ -1,0 +1,2 @@
+
+70854623 43705 237 2 4046
