@@ -56,7 +56,8 @@ A week is `building` until `closes_at`, then `attacking` until `judging_at`, and
 | For | Points |
 |-|-|
 | A child's first defeat of a machine | 10 |
-| Each different order that defeats it after that | 1 |
+| Each of the next nine different orders that defeat it | 1 |
+| Any new order that defeats it after those, which gets 409 `enough` | 0 |
 | The same order again, even with other weights | 0 |
 | A sound machine that ranks first, second or third | 80, 70 or 60 |
 | Any other sound machine | 50 |
@@ -95,16 +96,18 @@ Of the stored data, whichever route or job changes it:
   ahead, then the shallower, and equal ones tie.
 - Two orders count as one attack just when their marbles compare the same way. An attack that has
   scored can't score again, and one is only saved if it defeats another child's machine while
-  attacks are open. A child has at most 100 defeats of one machine.
-- Each defeat and each result is worth just what the table of points says.
+  attacks are open. A child who has ten or more defeats of one machine gets no new one.
+- Each new defeat and each result is worth just what the table of points says, and a saved defeat
+  is never changed or lost.
 - A machine changes only until building closes. Only the child who built it can change it, except
   that a leader can withdraw it if that child is no longer in the club.
 - A week never leaves `building` before `closes_at`, or is judged before `judging_at`, by the
   server's clock.
 
 All of that is also checked at every change, except that a sound machine is sound, which would take
-a second judging. The proofs are about changes, so they say nothing of rows that an older release
-saved.
+a second judging. It's checked too that no new defeat takes a child's points from one machine past 19.
+The proofs are about changes, so they say nothing of the rows that an older release saved, which may
+include up to 100 defeats of one machine by one child.
 
 Of the replies:
 - A week's results are shown just when it's judged. They have each saved result once, with its
@@ -128,6 +131,7 @@ proofs trust the library's store and sign-in, and leave out a call that panics, 
 - That no other reply hints at a hidden machine or at another child's marbles, as through a page's
   `next`. These tests run the server with and without the secret, and compare what others are sent.
 - That a child's list of defeats is as quick however many are hidden from them.
+- That data saved under the old limit of 100 defeats still opens, with all of its points.
 - That the pages of weeks and of defeats have each row once.
 - The ladder's totals, writing replies as JSON, the date of the weekend, and who may manage accounts.
 - That removing a child does withdraw their machines from the open weeks, whenever the server stops.

@@ -22,8 +22,9 @@ pub fn add_routes(edit router: http.Router<Text>) {
   router.read("GET /weeks/:number/machines/:builder/defeats", list_defeats)
 }
 
-// For one child and one machine. Ten marbles have millions of orders, and each defeat is saved.
-const max_defeats = 100
+// For one child and one machine, so that reshuffling one flaw can't pay more than winning the week.
+// An older release allowed a hundred, so the store may hold more than this.
+const max_defeats = 10
 
 type Outcome = survived | repeat | defeated
 data Score { outcome: Outcome, points: Size }
@@ -65,7 +66,7 @@ fn score(edit state: State, attacker: Str, target: Target, marbles: [Int]) -> Sc
   earlier = state.defeats.count_under((target.number, target.builder, attacker))
   if earlier >= max_defeats {
     fail error.conflict(
-      "you've beaten this machine {max_defeats} ways, so try another",
+      "you can beat one machine in at most {max_defeats} ways, so try another",
       code: "enough",
     )
   }

@@ -315,6 +315,69 @@ test "a new defeat earns points, and the same attack again earns nothing" {
   })
 }
 
+test "a child can defeat one machine in ten ways, for 19 points" {
+  orders: List<List<Int>> = [
+    [1, 2, 4, 3],
+    [1, 3, 2, 4],
+    [1, 3, 4, 2],
+    [1, 4, 2, 3],
+    [1, 4, 3, 2],
+    [2, 1, 3, 4],
+    [2, 1, 4, 3],
+    [2, 3, 1, 4],
+    [2, 3, 4, 1],
+    [2, 4, 1, 3],
+  ]
+
+  with_server(() => {
+    lee = log_in("lee")
+    (ann, bo, cy) = (enroll(lee, "ann"), enroll(lee, "bo"), enroll(lee, "cy"))
+    expect lee.post("/weeks", sort_three.replace(":3", ":4")).status() == 201
+    expect ann.put("/weeks/1/my-machine", `{"gates":[]}`).status() == 200
+    close_building(lee)
+    for i, marbles in orders {
+      expect scored(attack(bo, "ann", marbles)) == if i == 0 { "defeated 10" } else { "defeated 1" }
+    }
+
+    eleventh = attack(bo, "ann", [4, 3, 2, 1])
+    expect eleventh.status() == 409 and eleventh.text_at("error") == "enough"
+    expect eleventh.text_at("message").contains(" 10 ways")
+    expect bo.get(defeats_of_ann).int_at("defeats.size") == 10
+
+    expect scored(attack(bo, "ann", [10, 20, 40, 30])) == "repeat 0"
+    expect scored(attack(bo, "ann", [1, 2, 3, 4])) == "survived 0"
+    expect scored(attack(cy, "ann", [4, 3, 2, 1])) == "defeated 10"
+    expect ladder_of(bo) == ["1. bo 19", "2. cy 10", "3. ann 0"]
+  })
+}
+
+test "defeats past ten that an older release saved all stay, but get no more" {
+  with_old_data(() => {
+    (_, _, bo, _, _) = resume_old_week()
+    ladder: List<Text> = ["1. cy 109", "2. ann 108", "3. bo 24", "4. di 0"]
+    expect defeats_on(pages_of(bo, defeats_of_ann)) == sent_by("bo", 15).sorted()
+    expect ladder_of(bo) == ladder
+
+    sixteenth = attack(bo, "ann", unsorted(15))
+    expect sixteenth.status() == 409 and sixteenth.text_at("error") == "enough"
+    expect scored(attack(bo, "ann", unsorted(14))) == "repeat 0"
+
+    skip_to("judged", day * 6, bo)
+    expect bo.get("/weeks/1/results").int_at("unsound.size") == 2
+    expect ladder_of(bo) == ladder
+  })
+}
+
+test "when several new orders are sent at once, only one is the tenth" {
+  with_old_data(() => {
+    di = welcome_back(log_in("lee"), "di")
+    defeat_many(di, "ann", 9)
+    replies = simulate(only: [], () => tasks.map_index(3, i => attack(di, "ann", unsorted(9 + i))))
+    expect replies.map(reply => reply.status()).sorted() == [200, 409, 409]
+    expect ladder_of(di).has("4. di 19")
+  })
+}
+
 test "an attack needs a rival's machine, the right marbles and the right time" {
   with_server(() => {
     (lee, ann, bo) = start_week()
@@ -737,10 +800,11 @@ test "no reply tells a child which marbles another sent, or at whose machine" {
       () => attack(di, other_target, last),
     )
 
-    // Ann fills her page and her quota. Then everyone guesses Di's marbles.
-    expect scored(attack(ann, "bo", unsorted(99))) == "defeated 1"
+    // Cy's page of Ann's machine is full, and she fills her quota of Bo's. Then everyone guesses
+    // Di's marbles.
+    defeat_many(cy, "bo", 10)
     for marbles in [first, last] {
-      expect attack(ann, "bo", marbles).text_at("error") == "enough"
+      expect attack(cy, "bo", marbles).text_at("error") == "enough"
       for child in [ann, bo, cy] {
         for builder in ["ann", "bo"] {
           _ = child.post("/weeks/1/machines/{builder}/replay", order(marbles))

@@ -240,13 +240,21 @@ pub State is saved_state.Stored {
       defeat = row?.read(private_rows.read_as(attacker)) else return false
       earlier = before.defeats.count_under((number, builder, attacker))
       defeat.points == (if earlier == 0 { 10 } else { 1 })
-        and earlier < 100
+        and earlier < 10
         and defeats.count_under((number, builder, attacker)) == earlier + 1
     })
 
     kept_fairly_paid =
-      tx.keeps_rule("a child's first defeat of a machine earns 10, and 99 more earn 1", fairly_paid)
+      tx.keeps_rule("a child's first defeat of a machine earns 10, and 9 more earn 1", fairly_paid)
     proved require kept_fairly_paid
+
+    // The rule above counts the earlier defeats, and this one adds up what they really paid.
+    within_cap = defeats.all_changes(before.defeats, ((number, builder, attacker, _), _, _) => {
+      rows = defeats.all().under((number, builder, attacker)).values()
+      rows.sum(stored => stored.read(private_rows.read_as(attacker))?.points else 0) <= 19
+    })
+
+    tx.guard_rule("no new defeat takes a child past 19 points from one machine", within_cap)
 
     are_final = awards.all_changes(before.awards, ((number, _), old_award, _) => {
       old_award is none

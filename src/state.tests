@@ -194,9 +194,9 @@ test "two defeats in one change can't both be the first" {
   })
 }
 
-test "a child's hundredth defeat of a machine is their last" {
+test "a child's tenth defeat of a machine is their last" {
   var before = with_machine(:attacking)
-  earlier = each(99, 100)
+  earlier = each(9, 10, 15)
   for i in 0..earlier {
     defeat = Defeat { marbles: [3, 2, 1], points: 1 }
     before.defeats.put((1, "ann", "bo", [u8(i); 10]), Private("bo", defeat))
@@ -206,7 +206,30 @@ test "a child's hundredth defeat of a machine is their last" {
     put_defeat(edit state, "bo", [2, 3, 1], [2, 3, 1], 1)
   })
 
-  expect allowed == (earlier == 99)
+  expect allowed == (earlier == 9)
+}
+
+test "a new defeat can't take a child past 19, whatever the earlier ones paid" {
+  var before = with_machine(:attacking)
+  earned = each(18, 19)
+  put_defeat(edit before, "bo", [3, 2, 1], [3, 2, 1], earned)
+  allowed = is_allowed(before, "bo", closes_at, state => {
+    put_defeat(edit state, "bo", [2, 3, 1], [2, 3, 1], 1)
+  })
+
+  expect allowed == (earned == 18)
+}
+
+test "a saved defeat keeps its points" {
+  var before = with_machine(:attacking)
+  put_defeat(edit before, "bo", [3, 2, 1], [3, 2, 1])
+  expect not is_allowed(before, each("bo", "leader", ""), closes_at, state => {
+    if each(false, true) {
+      state.defeats.remove((1, "ann", "bo", shape_of([3, 2, 1])))
+    } else {
+      put_defeat(edit state, "bo", [3, 2, 1], [3, 2, 1], each(0, 1, 11))
+    }
+  })
 }
 
 // The true result for the machine that `put_machine` builds.
