@@ -51,7 +51,8 @@ they take if gates on different tracks work at once. Weights are whole numbers f
 | `"middle"` | On an odd number of tracks, bring the middle weight to the middle, with lighter ones on its left |
 
 A week is `building` until `closes_at`, then `attacking` until `judging_at`, and then `judged`. If
-`judging_at` is left out, it's the next Saturday at noon UTC.
+`judging_at` is left out, it's the next Saturday at noon UTC. A leader can move it, earlier or later,
+until it has come.
 
 | For | Points |
 |-|-|
@@ -75,6 +76,7 @@ weeks and defeats come 100 at a time: pass a reply's `next` as `?from=`.
 | `PUT /children/:name/password` | leaders | `password` |
 | `DELETE /children/:name` | leaders | |
 | `POST /weeks`, `PUT /weeks/:number` | leaders | `job`, `closes_at`, and perhaps `judging_at` |
+| `PUT /weeks/:number/judging` | leaders | `judging_at`, in the future and after `closes_at`. Works during the attacks too |
 | `GET /weeks`, `GET /weeks/:number` | members | The job, its deadlines and its `phase` |
 | `PUT /weeks/:number/my-machine`, or `DELETE` | children | `gates` |
 | `GET /weeks/:number/machines` | members | The machines that the caller may see |
@@ -103,6 +105,9 @@ Of the stored data, whichever route or job changes it:
   that a leader can withdraw it if that child is no longer in the club.
 - A week never leaves `building` before `closes_at`, or is judged before `judging_at`, by the
   server's clock.
+- Once building has closed, all that can change in a week's plan is `judging_at`. Only a leader can
+  move it, and only to a time that's still to come. A deadline that has come by the server's clock
+  never moves, and a week never goes back a phase, so no move reopens building or attacks.
 
 All of that is also checked at every change, except that a sound machine is sound, which would take
 a second judging. It's checked too that no new defeat takes a child's points from one machine past 19.
@@ -127,7 +132,8 @@ to pass the real caller and to return that value, and say nothing of how long a 
 proofs trust the library's store and sign-in, and leave out a call that panics, which saves nothing.
 
 ## What's only tested
-- That valid requests are accepted, and that a week does move on once its deadline has come.
+- That valid requests are accepted, and that a week does move on once its deadline has come, even
+  one that was moved.
 - That no other reply hints at a hidden machine or at another child's marbles, as through a page's
   `next`. These tests run the server with and without the secret, and compare what others are sent.
 - That a child's list of defeats is as quick however many are hidden from them.

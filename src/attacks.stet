@@ -83,10 +83,7 @@ fn open_for_attacks(state: State, number: Int, now: Moment) -> Week {
     fail error.conflict("attacks begin when building closes", code: "still_building")
   }
 
-  if week.phase == :judged or now >= week.schedule.judging_at {
-    fail error.conflict("attacks have ended for this week", code: "attacks_ended")
-  }
-
+  weeks.check_is_before_judging(week, now)
   week
 }
 

@@ -11,6 +11,7 @@
 // - A child learns another's marbles early. The same, and the claims in attacks.stet. Any module
 //   can read the shape in a defeat's key, so main.tests also compares every route in two worlds.
 // - A machine changes after building closes, or a result changes at all. `State.rules`.
+// - Building or attacks reopen, as when the judging is moved. `State.rules`.
 // - A week moves on before its deadline, or anything earns the wrong points. `State.rules`.
 // - A sound machine ranks behind a worse one. `State.rules`, and the claims in ranking.stet and on
 //   `machine.depth`.

@@ -7,8 +7,8 @@ import server/access_test { Customer }
 import server/request_search
 import server/two_worlds
 import server/scenarios {
-  Reply, TestClient, anonymous, as_user, becomes_true, count_writes_containing, day, kill,
-  move_clock, power_loss, set_disk_fault, start, stored_rows, wait,
+  Reply, TestClient, anonymous, as_user, becomes_true, checkpoint, count_writes_containing, day,
+  kill, move_clock, power_loss, set_disk_fault, start, stored_rows, wait,
 }
 
 with scenarios
@@ -210,6 +210,126 @@ test "a week moves on at each deadline, and not before" {
       wait(200ms)
       expect lee.get("/weeks/1").text_at("phase") == to
     }
+  })
+}
+
+// ## Moving the judging
+
+fn judging_at(moment: Moment) -> Text { json.object().put("judging_at", moment).finish() }
+
+fn move_judging(client: TestClient, from_now: Duration) -> Reply {
+  client.put("/weeks/1/judging", judging_at(Clock.now() + from_now))
+}
+
+fn has_ended(reply: Reply) -> Bool {
+  reply.status() == 409 and reply.text_at("error") == "attacks_ended"
+}
+
+test "a judging that's a year away can be brought forward, and then never moved again" {
+  with_server(() => {
+    (lee, _, bo) = start_week()
+    expect lee.put("/weeks/1", sort_three.replace(`Z"`, `Z","judging_at":"2028-03-06T12:00:00Z"`))
+        .status()
+      == 200
+    close_building(bo)
+    before = lee.get("/weeks/1")
+    moved = move_judging(lee, 3s)
+    expect moved.status() == 200 and moved.text_at("phase") == "attacking"
+    expect moved.is_time_near("judging_at", 3s) and moved.body == lee.get("/weeks/1").body
+    expect moved.body
+      == before.body.replace(before.text_at("judging_at"), moved.text_at("judging_at"))
+    expect scored(attack(bo, "ann", [3, 2, 1])) == "defeated 10"
+
+    wait(5s)
+    results = bo.get("/weeks/1/results")
+    expect results.status() == 200
+    expect has_ended(attack(bo, "ann", [2, 3, 1])) and has_ended(move_judging(lee, 1h))
+
+    move_clock(-1h)
+    expect has_ended(move_judging(lee, day)) and has_ended(attack(bo, "ann", [2, 3, 1]))
+    expect bo.get("/weeks/1/results").body == results.body
+  })
+}
+
+test "a judging that's put off waits for its new time, even after a restart" {
+  restarts = each(false, true)
+  with_server(() => {
+    (lee, _, bo) = start_week()
+    close_building(bo)
+    for from_now in [3s, 1h] { expect move_judging(lee, from_now).status() == 200 }
+    if restarts {
+      kill()
+      start([])
+    }
+
+    wait(5s)
+    expect scored(attack(bo, "ann", [3, 2, 1])) == "defeated 10"
+    (results, machine) = (bo.get("/weeks/1/results"), bo.put("/weeks/1/my-machine", sound))
+    expect results.status() == 409 and results.text_at("error") == "not_judged"
+    expect machine.status() == 409 and machine.text_at("error") == "building_closed"
+    skip_to("judged", 1h, bo)
+  })
+}
+
+test "only a leader moves the judging, and only to a time that's to come and after building closes" {
+  with_server(() => {
+    (lee, ann, _) = start_week()
+    closes_at = Clock.now() + 1h
+    week = lee.put("/weeks/1", sort_three.replace("2027-03-03T09:00:00Z", "{closes_at}"))
+    expect lee.put("/weeks/1/judging", judging_at(closes_at)).status() == 400
+    for from_now in [30m, day * -1] { expect move_judging(lee, from_now).status() == 400 }
+    for body in ["\{\}", `{"judging_at":null}`, `{"judging_at":"soon"}`, sort_three] {
+      expect lee.put("/weeks/1/judging", body).status() == 400
+    }
+
+    expect move_judging(ann, 2h).status() == 403
+    expect lee.put("/weeks/99/judging", judging_at(closes_at + 1h)).status() == 404
+    expect lee.get("/weeks/1").body == week.body
+
+    moved = move_judging(lee, 2h)
+    expect moved.status() == 200 and moved.text_at("phase") == "building"
+
+    skip_to("attacking", 90m, lee)
+    expect move_judging(lee, -1m).status() == 400
+    skip_to("judged", 30m, lee)
+  })
+}
+
+// On a slow disk, the move is still being saved when the old time comes, or the judging is when the
+// move arrives.
+test "a move at the last moment either puts the judging off or is refused" {
+  (delay, is_in_time) = each((2500ms, true), (3500ms, false))
+  with_server(() => {
+    (lee, _, bo) = start_week()
+    close_building(bo)
+    expect move_judging(lee, 3s).status() == 200
+    since = checkpoint()
+    set_disk_fault(:slow(2s))
+    wait(delay)
+    expect bo.get("/weeks/1/results").text_at("error") == "not_judged"
+    moved = move_judging(lee, 1h)
+    expect if is_in_time { moved.status() == 200 } else { has_ended(moved) }
+
+    wait(10s)
+    expect bo.get("/weeks/1").text_at("phase") == if is_in_time { "attacking" } else { "judged" }
+    expect not since.was_logged("isn't due")
+  })
+}
+
+test "whatever fails as the judging is put off, a move that was acknowledged holds" {
+  with_server(() => {
+    (lee, _, bo) = start_week()
+    close_building(bo)
+    soon = move_judging(lee, 1s).text_at("judging_at")
+    (moved, _) =
+      simulate(() => tasks.all(() => move_judging(lee, day), () => attack(bo, "ann", [3, 2, 1])))
+    wait(5s)
+    is_put_off = bo.get("/weeks/1").text_at("judging_at") != soon
+    if moved.end is :status(200) { expect is_put_off }
+    expect becomes_true(
+      2m,
+      () => bo.get("/weeks/1").text_at("phase") == if is_put_off { "attacking" } else { "judged" },
+    )
   })
 }
 
@@ -753,12 +873,13 @@ fn set_up_club(name: Str) -> Customer {
   attacking = short_week(lee, [child, rival], 2s, day)
   _ = short_week(lee, [child, rival], day, day)
   wait(5s)
+  expect lee.put("{attacking}/judging", judging_at(Clock.now() + day)).status() == 200
   expect rival.post("{attacking}/machines/{name}/attacks", order([3, 2, 1])).status() == 200
   expect rival.post("{attacking}/machines/{name}/replay", order([3, 2, 1])).status() == 200
   Customer {
     people: [child, rival],
     staff: [lee],
-    staff_only: ["/children/*", "POST /weeks", "PUT /weeks/:number"],
+    staff_only: ["/children/*", "POST /weeks", "PUT /weeks/:number", "PUT /weeks/:number/judging"],
   }
 }
 

@@ -23,6 +23,15 @@ pub fn Week.is_building(self, now: Moment) -> Bool {
   @phase == :building and now < @schedule.closes_at
 }
 
+// Whether `new` is this week with only its judging moved, from one time that's yet to come to
+// another.
+fn Week.may_move_judging_to(self, new: Week, now: Moment) -> Bool {
+  (new.job, new.phase, new.schedule.closes_at) == (@job, @phase, @schedule.closes_at)
+    and @phase != :judged
+    and now < @schedule.judging_at
+    and now < new.schedule.judging_at
+}
+
 pub data WeekIndexes { deadline: store.Due }
 
 pub WeekIndexes is store.Indexes<Int, Week> {
@@ -135,15 +144,28 @@ pub State is saved_state.Stored {
 
     set_by_leader = weeks.all_changes(before.weeks, (_, old_week, new_week) => {
       is_same_plan = old_week?.job == new_week?.job and old_week?.schedule == new_week?.schedule
-      is_same_plan
-        or (tx.role >= leader_role
-          and (old_week?.is_building(tx.now) else true)
-          and (new_week?.is_building(tx.now) else false))
+      is_still_building =
+        (old_week?.is_building(tx.now) else true) and (new_week?.is_building(tx.now) else false)
+      moves_judging =
+        old_week is some(from) and new_week is some(to) and from.may_move_judging_to(to, tx.now)
+      is_same_plan or (tx.role >= leader_role and (is_still_building or moves_judging))
     })
 
-    kept_set_by_leader =
-      tx.keeps_rule("only a leader plans a week, and only until building closes", set_by_leader)
+    kept_set_by_leader = tx.keeps_rule(
+      "only a leader plans a week, and once building closes can only move a judging that's to come",
+      set_by_leader,
+    )
     proved require kept_set_by_leader
+
+    // The phase may be moved on late, so until then it's the deadline that keeps children out.
+    stays_closed = weeks.all_changes(before.weeks, (_, old_week, new_week) => {
+      was = old_week?.schedule else return true
+      (tx.now < was.closes_at or new_week?.schedule.closes_at == was.closes_at)
+        and (tx.now < was.judging_at or new_week?.schedule.judging_at == was.judging_at)
+    })
+
+    kept_stays_closed = tx.keeps_rule("a deadline that has come never moves", stays_closed)
+    proved require kept_stays_closed
 
     in_order = weeks.all_changes(before.weeks, (_, old_week, new_week) => {
       match (old_week?.phase, new_week?.phase) {

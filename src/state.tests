@@ -57,13 +57,31 @@ test "only a leader sets a week" {
   expect allowed == (who == "leader")
 }
 
-test "only a leader changes a week's plan, and only until building closes" {
+test "only a leader changes a week's job or its close of building, and only until building closes" {
   (who, phase, now) =
     (each("leader", "ann"), each(Phase.all), each(early, closes_at - 1ms, closes_at))
   var week = week_in(phase)
   week.schedule = Schedule { closes_at: closes_at + each(0s, 1h), judging_at: judging_at + 1h }
+  if week.schedule.closes_at == closes_at { week.job = Job { tracks: 2, goal: :sort } }
   allowed = is_allowed(state_in(phase), who, now, state => state.weeks.put(1, week))
   expect allowed == (who == "leader" and phase == :building and now < closes_at)
+}
+
+test "only a leader moves the judging, until its time has come, and never into the past" {
+  (who, phase) = (each("leader", "ann", ""), each(Phase.all))
+  now = each(early, closes_at, closes_at + 1m, judging_at - 1ms, judging_at)
+  moved_to = each(closes_at + 1m, judging_at + 1h)
+  week = Week { ..week_in(phase), schedule: Schedule { closes_at, judging_at: moved_to } }
+  allowed = is_allowed(state_in(phase), who, now, state => state.weeks.put(1, week))
+  expect allowed == (who == "leader" and phase != :judged and now < judging_at and now < moved_to)
+}
+
+test "a leader can't move the judging and change the phase in one change" {
+  (from, to, now) = (each(Phase.all), each(Phase.all), each(closes_at, judging_at))
+  week = Week { ..week_in(to), schedule: Schedule { closes_at, judging_at: judging_at + 1h } }
+  if from != to {
+    expect not is_allowed(state_in(from), "leader", now, state => state.weeks.put(1, week))
+  }
 }
 
 test "a plan can't put the close of building in the past" {

@@ -12,6 +12,7 @@ pub fn add_routes(edit router: http.Router<Text>) {
   router.read("GET /weeks/:number", show)
   router.write("POST /weeks", create)
   router.write("PUT /weeks/:number", replan)
+  router.write("PUT /weeks/:number/judging", move_judging)
 }
 
 data WeekResponse is Json {
@@ -86,6 +87,28 @@ fn replan(leader: Staff<Text>, request: Request, number: Int, plan: Plan) -> Res
     state.weeks.put(number, week)
     http.json_of(200, describe(number, week))
   })
+}
+
+data NewJudging is Json { judging_at: Moment }
+
+// The week's deadline is an index of its row, so clockwork follows the new time by itself.
+fn move_judging(leader: Staff<Text>, request: Request, number: Int, new: NewJudging) -> Response {
+  database.write(request, leader, (state, tx) => {
+    var week = error.found(state.weeks.get(number))
+    check_is_before_judging(week, tx.now)
+    error.check(tx.now < new.judging_at, "judging_at has to be in the future")
+    error.check(week.schedule.closes_at < new.judging_at, "judging_at has to be after closes_at")
+    week.schedule.judging_at = new.judging_at
+    state.weeks.put(number, week)
+    http.json_of(200, describe(number, week))
+  })
+}
+
+// Fails once the week's judging time has come, even if its results aren't out yet.
+pub fn check_is_before_judging(week: Week, now: Moment) {
+  if week.phase == :judged or now >= week.schedule.judging_at {
+    fail error.conflict("attacks have ended for this week", code: "attacks_ended")
+  }
 }
 
 // Returns the week, or fails if building has closed.
