@@ -72,6 +72,7 @@ weeks and defeats come 100 at a time: pass a reply's `next` as `?from=`.
 | `GET /healthz` | anyone | Whether the server is up |
 | `POST /login` | anyone | `name`, `password`. The reply has the `token` |
 | `POST /logout` | members | |
+| `PUT /my-password` | leaders | `old_password`, `password`. The reply has a new `token`, and their others stop working |
 | `GET /children`, `POST /children` | leaders | `name`, `password` |
 | `PUT /children/:name/password` | leaders | `password` |
 | `DELETE /children/:name` | leaders | |

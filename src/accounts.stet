@@ -2,6 +2,7 @@
 // joins by themselves, since a child with two accounts could attack their own machine.
 import error
 import json { Json }
+import server/account
 import server/http { Anyone, Created, NoLimit, Reply, Request, Response, SignedIn, Staff }
 import server/members { Members }
 import server/verbs { Verbs }
@@ -17,6 +18,7 @@ pub fn add_routes(edit router: http.Router<Text>) {
     group.write("POST /login", log_in)
     group.write("POST /children", enroll)
     group.write("PUT /children/:name/password", reset_password)
+    group.write("PUT /my-password", change_own_password)
   })
 }
 
@@ -27,6 +29,21 @@ fn log_in(_: Anyone<NoLimit>, request: Request) -> Response {
 
 fn log_out(caller: SignedIn<Text>, request: Request) -> Response {
   members.log_out(request, caller, database)
+}
+
+data PasswordChange is Json { old_password: account.Password, password: account.Password }
+
+// This ends all of the leader's sessions, and replies as a login does, with a new token.
+fn change_own_password(leader: Staff<Text>, request: Request, change: PasswordChange) -> Response {
+  caller = http.caller_of_staff(leader)
+  members.new_password(
+    request,
+    caller,
+    change.old_password,
+    change.password,
+    database,
+    (_, member) => { member.to_response() },
+  )
 }
 
 // Fails with 404 if nobody has that name. `by_name` would miss a name with an @ in it, in case a

@@ -136,6 +136,101 @@ test "a child whose name looks like an email address is treated like any other" 
   })
 }
 
+// ## Leaders
+
+fn try_log_in(name: Str, password: Str) -> Reply {
+  anonymous().post("/login", json.object().put("name", name).put("password", password).finish())
+}
+
+fn change_password(client: TestClient, from: Str, to: Str) -> Reply {
+  client.put("/my-password", json.object().put("old_password", from).put("password", to).finish())
+}
+
+fn is_logged_in(client: TestClient) -> Bool {
+  status = client.get("/weeks").status()
+  expect status is 200 | 401
+  status == 200
+}
+
+// Restarts the server with this leader in its settings.
+fn add_leader(name: Str) -> TestClient {
+  start(["LEADER_NAME={name}", "LEADER_PASSWORD={name} password"])
+  log_in(name)
+}
+
+test "a leader's new password ends all their sessions and nobody else's, and outlasts a restart" {
+  with_server(() => {
+    max = add_leader("max")
+    (lee, also_lee) = (add_leader("lee"), log_in("lee"))
+    ann = enroll(lee, "ann")
+    since = checkpoint()
+    changed = change_password(lee, "lee password", "purple marbles")
+    expect changed.status() == 200
+    renewed = as_user("lee").with_login(changed)
+    for _ in 0..2 {
+      expect not is_logged_in(lee) and not is_logged_in(also_lee)
+      expect renewed.get("/children").status() == 200 and is_logged_in(max) and is_logged_in(ann)
+      expect try_log_in("lee", "lee password").status() == 401
+      expect try_log_in("lee", "purple marbles").status() == 200
+      expect try_log_in("max", "max password").status() == 200
+      power_loss()
+      start([])
+    }
+
+    expect since.places_reached("purple marbles") == []
+    expect count_writes_containing("purple marbles") == 0
+  })
+}
+
+test "a change of password that's refused changes nothing" {
+  with_server(() => {
+    lee = log_in("lee")
+    ann = enroll(lee, "ann")
+    for guess in ["not his password", "ann password", ""] {
+      wrong = change_password(lee, guess, "a new password")
+      expect wrong.status() == 403 and wrong.text_at("error") == "bad_password"
+    }
+
+    for weak in ["x", "", "password", "y".repeat(4097)] {
+      password = json.object().put("password", weak).finish()
+      expect lee.put("/children/ann/password", password).status() == 400
+      expect change_password(lee, "lee password", weak).status() == 400
+    }
+
+    expect lee.put("/my-password", `{"password":"a new password"}`).status() == 400
+    expect change_password(ann, "ann password", "a new password").status() == 403
+    for (name, client) in [("lee", lee), ("ann", ann)] {
+      expect is_logged_in(client) and try_log_in(name, "{name} password").status() == 200
+    }
+  })
+}
+
+test "of two changes of password at once, one wins, and no login with the old one outlasts it" {
+  with_server(() => {
+    sessions = [log_in("lee"), log_in("lee")]
+    (changes, login) = simulate(
+      only: [],
+      () => tasks.all(
+        () => tasks.map_index(
+          2,
+          i => change_password(sessions[i], "lee password", "new password {i}"),
+        ),
+        () => try_log_in("lee", "lee password"),
+      ),
+    )
+
+    expect changes.count(reply => reply.status() == 200) == 1
+    for i, reply in changes {
+      has_won = reply.status() == 200
+      expect try_log_in("lee", "new password {i}").status() == if has_won { 200 } else { 401 }
+      expect not is_logged_in(sessions[i])
+      if has_won { expect is_logged_in(as_user("lee").with_login(reply)) }
+    }
+
+    if login.status() == 200 { expect not is_logged_in(as_user("lee").with_login(login)) }
+  })
+}
+
 // ## Weeks
 
 test "a leader sets a job, which is judged on the weekend and survives a crash" {
@@ -865,8 +960,11 @@ fn short_week(
   path
 }
 
-// Two children, with a week in each phase.
+// Two children, with a week in each phase. A spare leader changes their password, since that would
+// end the sessions that Lee began in an earlier set-up.
 fn set_up_club(name: Str) -> Customer {
+  password = "{name}3 password"
+  spare = as_user("{name}3").with_login(change_password(add_leader("{name}3"), password, password))
   lee = log_in("lee")
   (child, rival) = (enroll(lee, name), enroll(lee, "{name}2"))
   _ = short_week(lee, [child, rival], 2s, 1s)
@@ -878,8 +976,14 @@ fn set_up_club(name: Str) -> Customer {
   expect rival.post("{attacking}/machines/{name}/replay", order([3, 2, 1])).status() == 200
   Customer {
     people: [child, rival],
-    staff: [lee],
-    staff_only: ["/children/*", "POST /weeks", "PUT /weeks/:number", "PUT /weeks/:number/judging"],
+    staff: [lee, spare],
+    staff_only: [
+      "/children/*",
+      "POST /weeks",
+      "PUT /weeks/:number",
+      "PUT /weeks/:number/judging",
+      "PUT /my-password",
+    ],
   }
 }
 
@@ -944,5 +1048,6 @@ test "no reply tells a child which marbles another sent, or at whose machine" {
 }
 
 test "no sequence of requests breaks a rule or gets a 500" (seed: request_search.Seed) {
+  set_time_limit(120s)
   request_search.run(with_server, seed, set_up_club)
 }
