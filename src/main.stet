@@ -16,6 +16,8 @@
 // - A sound machine ranks behind a worse one. `State.rules`, and the claims in ranking.stet and on
 //   `machine.depth`.
 // - One child fills the store. The limits on gates and defeats, and `access.player`.
+// - A request removes a leader, or changes another's password. Routes have only `members.as_staff`,
+//   which the library refuses for a peer, and the claims on `add_routes` keep them to it.
 
 import cores
 import settings
@@ -25,6 +27,7 @@ import server/config
 import server/http
 import server/members
 import server/private_rows
+import server/rules
 import server/saved_state
 import ./access
 import ./accounts
@@ -52,6 +55,12 @@ claim never uses private_rows.Private.read_for_index except [state.DefeatIndexes
 const max_members = 500
 
 fn add_routes(edit router: http.Router<Text>) {
+  // The first would let a request remove any leader or set their password, and the other two would
+  // let a leader remove themselves.
+  claim never uses members.allowed_by_app
+  claim never uses members.as_self
+  claim never uses members.delete_account
+
   accounts.add_routes(edit router)
   weeks.add_routes(edit router)
   building.add_routes(edit router)
@@ -67,12 +76,25 @@ fn sign_in(request: http.SignInRequest) -> auth.SignIn<Text> {
   members.identify_caller(request, database.members())
 }
 
+// Does nothing if the name is a child's or nobody's. No row of the State is a leader's.
+fn remove_leader(name: Str) {
+  leader = database.members().any_by_name(name) else return
+  if leader.role < leader_role { return }
+
+  database.change(rules.no_caller(), (_, tx) => {
+    tx.allow_when_full()
+    members.remove_account(edit tx, leader.id, members.allowed_by_app(), database)
+  })
+}
+
 // HOSTS lists the names that the server answers to, and DATA is the folder for its data.
-// LEADER_NAME and LEADER_PASSWORD add a leader, the first time that each name is given.
+// LEADER_NAME and LEADER_PASSWORD add a leader, the first time that each name is given, and
+// REMOVE_LEADER removes one.
 fn main() {
   system.private_file_modes()  // so that this machine's other users can't read what it saves
   host = settings.host("HOST") else "127.0.0.1"
   port = settings.port("PORT") else 8080
+  former_leader = settings.text("REMOVE_LEADER")
 
   http_config = http.Config { max_body: 65_536, staff_role: leader_role }
 
@@ -81,6 +103,9 @@ fn main() {
   options = saved_state.Options { members: members.Options { max_members } }
   with saved_state.Store = database.open(options) {
     members.add_admin_from_env("LEADER_NAME", "LEADER_PASSWORD", database, leader_role)
+
+    // This comes second, so that a name that's in both settings is never left a leader.
+    if former_leader is some(name) { remove_leader(name) }
 
     // Up to four cores serve requests. They share what's provided above, and each has its own
     // copy of anything that's created inside this call.

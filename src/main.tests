@@ -43,9 +43,12 @@ fn log_in(name: Str) -> TestClient {
     .with_login(anonymous().post("/login", "name={name}&password={name}+password", :form))
 }
 
+fn credentials(name: Str) -> Text {
+  json.object().put("name", name).put("password", "{name} password").finish()
+}
+
 fn enroll(leader: TestClient, name: Str) -> TestClient {
-  child = json.object().put("name", name).put("password", "{name} password").finish()
-  expect leader.post("/children", child).status() == 201
+  expect leader.post("/children", credentials(name)).status() == 201
   log_in(name)
 }
 
@@ -228,6 +231,101 @@ test "of two changes of password at once, one wins, and no login with the old on
     }
 
     if login.status() == 200 { expect not is_logged_in(as_user("lee").with_login(login)) }
+  })
+}
+
+test "a start with REMOVE_LEADER takes away that leader's access, and nothing else" {
+  with_server(() => {
+    (lee, max) = (log_in("lee"), add_leader("max"))
+    week = max.post("/weeks", sort_three)
+    ann = enroll(max, "ann")
+    for removed in ["max", "max", "ann", "nobody", "", "x".repeat(100_000)] {
+      start(["REMOVE_LEADER={removed}", "LEADER_NAME=max"])
+      expect not is_logged_in(max) and try_log_in("max", "max password").status() == 401
+      expect lee.get("/children").body == `{"children":["ann"]}`
+      expect ann.get("/weeks/1").body == week.body
+      power_loss()
+    }
+  })
+}
+
+test "a removed leader stays out however their name is spelled, and a child may then have it" {
+  (name, spelling) = each(("max", "MAX"), ("Max@club.example", "max@CLUB.example"))
+  with_server(() => {
+    (lee, leader) = (log_in("lee"), add_leader(name))
+    start(["REMOVE_LEADER={spelling}"])
+    expect not is_logged_in(leader)
+    start(["REMOVE_LEADER=", "LEADER_NAME={spelling}"])
+    expect try_log_in(name, "{name} password").status() == 401
+
+    child = enroll(lee, name)
+    start(["REMOVE_LEADER={name}", "LEADER_NAME={name}"])
+    expect child.get("/children").status() == 403
+  })
+}
+
+test "the last leader can be removed, and only a new name adds another" {
+  with_server(() => {
+    lee = log_in("lee")
+    for _ in 0..2 {
+      start(["REMOVE_LEADER=lee"])
+      expect not is_logged_in(lee) and try_log_in("lee", "lee password").status() == 401
+    }
+
+    expect add_leader("max").get("/children").status() == 200
+    start(["REMOVE_LEADER=", "LEADER_NAME=lee", "LEADER_PASSWORD=lee password"])
+    expect try_log_in("lee", "lee password").status() == 401
+  })
+}
+
+test "a new name that's in both settings isn't left a leader" {
+  with_server(() => {
+    start(["REMOVE_LEADER=max", "LEADER_NAME=max", "LEADER_PASSWORD=max password"])
+    expect try_log_in("max", "max password").status() == 401
+  })
+}
+
+test "a removed leader's place in a full club is free" {
+  with_server(() => {
+    lee = log_in("lee")
+    _ = add_leader("max")
+    for i in 0..498 {
+      expect lee.post("/children", credentials("child{i}")).status() == 201
+    }
+
+    expect lee.post("/children", credentials("ann")).status() == 507
+    start(["REMOVE_LEADER=max"])
+    expect lee.post("/children", credentials("ann")).status() == 201
+    expect lee.post("/children", credentials("bo")).status() == 507
+  })
+}
+
+test "whatever fails during a start that removes a leader, they're never served again" {
+  with_server(() => {
+    (lee, max) = (log_in("lee"), add_leader("max"))
+    kill()
+    reply = simulate(() => {
+      start(["REMOVE_LEADER=max"])
+      max.get("/children")
+    })
+
+    expect reply.end is not :status(200)
+    expect not is_logged_in(max) and is_logged_in(lee)
+  })
+}
+
+test "no request removes a leader, or changes another leader's password" {
+  with_server(() => {
+    (lee, max) = (log_in("lee"), add_leader("max"))
+    for name in ["lee", "max"] {
+      expect lee.delete("/children/{name}").status() == 403
+      expect lee.put("/children/{name}/password", `{"password":"a new password"}`).status() == 403
+    }
+
+    expect lee.post("/children", `{"name":"max","password":"a new password"}`).status() == 409
+    expect change_password(lee, "max password", "a new password").status() == 403
+    expect is_logged_in(lee) and is_logged_in(max)
+    expect try_log_in("max", "max password").status() == 200
   })
 }
 
