@@ -1,6 +1,11 @@
 # Notes
 
 ## Open questions
+- **Should a child's new password clear the limit on wrong ones?** The owner expects it to let them
+  log in again after a classmate's guesses, and also keeps that limit as it is. But the library's
+  count is by name and address, and a new password doesn't clear it. So the child gets in only once
+  the guessing stops, up to 30 seconds later, and README.md says that. Clearing it would take a
+  limit of our own in place of the library's.
 - **What if `LEADER_NAME` and `REMOVE_LEADER` give the same name, and it's new?** The removal wins:
   that leader is added and removed before any request is served, which uses the name up. Otherwise
   they'd have access until the next start, and then lose it.

@@ -19,6 +19,11 @@ setting can be left in place, and does nothing if the name is a child's or nobod
 leader's name can't be a leader's again, so use a new one to add them back. A leader whose password
 has got out can change it with `PUT /my-password`.
 
+If a classmate has been guessing at a child's password, give the child a new one with
+`PUT /children/:name/password`. They can log in again with that, and anyone who guessed right is
+logged out. The guessing has to stop first: the limit on wrong passwords isn't cleared, so the
+child's login may get 429 while it goes on, and may wait half a minute after it ends.
+
 ## A week in a minute
 This needs curl, sed and GNU date.
 
@@ -121,6 +126,10 @@ a second judging. It's checked too that no new defeat takes a child's points fro
 The proofs are about changes, so they say nothing of the rows that an older release saved, which may
 include up to 100 defeats of one machine by one child.
 
+Of the accounts:
+- No route or job uses the library's permission to manage any member, or its ways for a member to
+  remove themselves. That a leader's own permission covers only children is up to the library.
+
 Of the replies:
 - A week's results are shown just when it's judged. They have each saved result once, with its
   builder's name, and the sound ones go by rank.
@@ -147,6 +156,8 @@ proofs trust the library's store and sign-in, and leave out a call that panics, 
 - That data saved under the old limit of 100 defeats still opens, with all of its points.
 - That the pages of weeks and of defeats have each row once.
 - The ladder's totals, writing replies as JSON, the date of the weekend, and who may manage accounts.
+- That a leader's new password or removal ends their sessions, and that no request removes a leader
+  or changes another's password.
 - That removing a child does withdraw their machines from the open weeks, whenever the server stops.
 - That a child's requests store nothing but their sessions, machines and defeats.
 - That crashes, disk faults and simultaneous attacks lose nothing and score nothing twice.

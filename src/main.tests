@@ -121,6 +121,27 @@ test "a new password or a removal logs a child out" {
   })
 }
 
+// The library counts wrong guesses by name and address, and a new password doesn't clear the count.
+test "with a new password, a child can log in within half a minute of a classmate's last guess" {
+  with_server(() => {
+    lee = log_in("lee")
+    _ = enroll(lee, "ann")
+    for i in 0..35 { expect try_log_in("ann", "guess {i}").status() == 401 }
+    _ = tasks.all(
+      () => tasks.map_index(2, i => try_log_in("ann", "one more guess {i}")),
+      () => {
+        wait(1s)
+        expect lee.put("/children/ann/password", `{"password":"a new password"}`).status() == 204
+        expect try_log_in("ann", "a new password").status() == 429
+      },
+    )
+
+    stopped_at = Clock.now()
+    expect try_log_in("ann", "a new password").status() == 200
+    expect Clock.now() - stopped_at < 31s
+  })
+}
+
 test "a child whose name looks like an email address is treated like any other" {
   name = each("ann@school.example", "m@x")
   with_server(() => {
