@@ -13,11 +13,11 @@ It listens on 127.0.0.1:8080 and keeps its data in data/. `HOST`, `PORT` and `DA
 and `HOSTS` lists the names that it answers to. The `LEADER_` settings add a leader the first time
 that each name is given, so a club can have several.
 
-To take a leader's access away, restart it with `REMOVE_LEADER=name`. Their weeks and the children
-whom they enrolled stay, so give those children new passwords if the leader may know them. The
-setting can be left in place, and does nothing if the name is a child's or nobody's. A removed
-leader's name can't be a leader's again, so use a new one to add them back. A leader whose password
-has got out can change it with `PUT /my-password`.
+To take a leader's access away, restart the server with `REMOVE_LEADER=name`. Their weeks and the
+children whom they enrolled stay, so give new passwords to any children whose passwords they may
+know. The setting can be left in place, and does nothing if the name is a child's or nobody's. A
+removed leader's name can't be a leader's again, so use a new one to add them back. A leader whose
+password has got out can change it with `PUT /my-password`.
 
 If a classmate has been guessing at a child's password, give the child a new one with
 `PUT /children/:name/password`. They can log in again with that, and anyone who guessed right is
