@@ -1,14 +1,7 @@
 # Notes
 
 ## Open questions
-- **Should a child's new password clear the limit on wrong ones?** The owner expects it to let them
-  log in again after a classmate's guesses, and also keeps that limit as it is. But the library's
-  count is by name and address, and a new password doesn't clear it. So the child gets in only once
-  the guessing stops, up to 30 seconds later, and README.md says that. Clearing it would take a
-  limit of our own in place of the library's.
-- **What if `LEADER_NAME` and `REMOVE_LEADER` give the same name, and it's new?** The removal wins:
-  that leader is added and removed before any request is served, which uses the name up. Otherwise
-  they'd have access until the next start, and then lose it.
+None.
 
 ## Rules that must always hold
 1. A machine is called sound only if it passes every light-and-heavy pattern, so nobody can defeat a
@@ -29,6 +22,11 @@
 11. However much a child sends, the store keeps only their sessions, machines and defeats.
 12. Moving the judging never reopens building or attacks, and never changes a result.
 13. No request removes a leader or changes another leader's password.
+14. A child's weekly ladders add up to their all-time points.
+15. No week is in two terms.
+16. A term gives each child the highest total that any `best` of its weeks could.
+17. Once a term has ended, nothing changes its weeks, rows, points or places, except that a removed
+    child's name is erased.
 
 ## Other rules
 - One server is one club, of up to 500 members counting its leaders. Enrolling another gets 507.
@@ -37,9 +35,10 @@
 - A leader who changes their password is logged out everywhere, and gets one new token.
 - Only whoever runs the server removes a leader, even the last, by starting it with `REMOVE_LEADER`.
   That frees their place, and their weeks and the children whom they enrolled stay. `LEADER_NAME`
-  doesn't bring them back. If the name is a child's or nobody's, the server starts as usual.
+  doesn't bring them back. If the name is a child's or nobody's, the server starts as usual. If
+  both settings give one new name, the removal wins, and uses the name up.
 - Wrong passwords are limited by name and address. So a child who keeps guessing can stop a classmate
-  from logging in there, though not end their session.
+  from logging in there, though not end their session. A new password doesn't clear that limit.
 - A machine has at most 200 gates, and may have none. A gate names its left track first, and `[2,1]`
   is refused.
 - "The same attack" is the same child, machine and *relative* order, so 3 1 2 and 30 10 20 are one.
@@ -49,7 +48,8 @@
 - Attacks that fail cost nothing, and aren't saved. A child needn't have built a machine to attack.
 - `Idempotency-Key` is for a leader's writes. It's ignored on a child's, which run each time, so an
   attack that's sent again after a lost reply is a `repeat`, and has scored once.
-- An attack's points are on the ladder at once, so others can tell when a child has scored.
+- An attack's points are on every ladder at once, so others can tell when a child has scored, and in
+  which week.
 - Leaders see every machine and defeat at any time, and can't build or attack.
 - A leader can change a week's deadlines until building closes, and its job while it has no machines.
   A week can't be deleted. Weeks may overlap. `judging_at` may be on any day, even a weekday.
@@ -61,6 +61,14 @@
 - Sound machines rank by fewest gates, with depth breaking ties.
 - Equal machines share a rank, and equal children a place. The next one skips, as in 1, 1, 3.
 - Deadlines aren't extended for time that the server is down. It catches up when it's back.
-- A removed child leaves the ladder, and their name is erased. Their machine is withdrawn if building
-  is still open. Otherwise it can no longer be seen or attacked, but is still judged, and keeps its
-  place in the results with a null name. Points that others earned against it stay.
+- A removed child leaves every ladder but an ended term's, and their name is erased. Their machine is
+  withdrawn if building is still open. Otherwise it can no longer be seen or attacked, but is still
+  judged, and keeps its place in the results with a null name. Points that others earned against it
+  stay.
+- A term's name is kept as it's sent. Its 60 characters are Unicode code points, and tabs and other
+  blank characters count as spaces. Names may repeat.
+- Only a term's `first_week` is limited to 100,000, so its last may be up to 51 past that.
+- A change to an ended term gets 409 `term_ended` even if it would also overlap another. A body that's
+  invalid gets 400 first.
+- An ending that's sent again with its `Idempotency-Key` gets 200 and the term as it is now, so it
+  never shows the name of a winner who has since been removed.
