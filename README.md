@@ -98,6 +98,7 @@ weeks and defeats come 100 at a time: pass a reply's `next` as `?from=`.
 | `GET /weeks/:number/machines/:builder/defeats` | members | The caller's own defeats of it, and everyone's after the judging |
 | `GET /weeks/:number/results` | members | The ranking, and an order that defeats each unsound machine |
 | `GET /ladder` | members | Each child's points from all weeks |
+| `GET /weeks/:number/ladder` | members | The same for one week, in any phase |
 
 ## What's proved
 Of the stored data, whichever route or job changes it:

@@ -1,50 +1,51 @@
-// The route for the club's ladder, which adds up every week's points.
+// The routes for the ladders: the club's, which adds up every week's points, and each week's.
+import error
 import json { Json }
 import server/http { Request, SignedIn }
+import server/members { Members }
 import server/verbs { Verbs }
 import ./accounts
+import ./standing { Score, Standing }
 import ./state { database }
 
-pub fn add_routes(edit router: http.Router<Text>) { router.read("GET /ladder", show) }
+pub fn add_routes(edit router: http.Router<Text>) {
+  router.read("GET /ladder", show)
+  router.read("GET /weeks/:number/ladder", show_week)
+}
 
-data Rung { place: Int, name: Text, points: Int, from_attacks: Int, from_machines: Int }
+data Rung { place: Int, name: Text?, points: Int, from_attacks: Int, from_machines: Int }
 data Ladder is Json { ladder: List<Rung> }
 
-// Children with equal points share a place, and stay in the order that they joined.
-fn give_places(edit rungs: List<Rung>) {
-  claim is_permutation(
-    rungs.map(it => Rung { ..it, place: 1 }),
-    (old rungs).map(it => Rung { ..it, place: 1 }),
-  )
-  claim every i in 1..rungs.size { rungs[i - 1].points >= rungs[i].points }
-
-  // The children above a place are just those who have more points.
-  claim every rung in rungs {
-    rung.place >= 1
-      and every i in 0..rungs.size { (i + 1 < rung.place) == (rungs[i].points > rung.points) }
-  }
-
-  rungs.sort_by(rung => -rung.points)
-  for at in 0..rungs.size {
-    is_tied = at > 0 and rungs[at].points == rungs[at - 1].points
-    rungs[at].place = if is_tied { rungs[at - 1].place } else { at + 1 }
+fn describe(club: Members, row: Standing) -> Rung {
+  Rung {
+    place: row.place,
+    name: club.get(row.child)?.name,
+    points: row.score.points(),
+    from_attacks: row.score.from_attacks,
+    from_machines: row.score.from_machines,
   }
 }
 
-fn show(_: SignedIn<Text>, request: Request) -> Ladder {
-  children = accounts.children(database.members())
-  var rungs = database.read(request, state => children.map(child => {
-    from_attacks = state.defeats.sum_by(it => it.points, child.id)
-    from_machines = state.awards.sum_by(it => it.points, child.id)
-    Rung {
-      place: 1,
-      name: child.name,
-      points: from_attacks + from_machines,
-      from_attacks,
-      from_machines,
-    }
-  }))
+// Places every child who's in the club, given a score for each one's id.
+fn ladder_by(club: Members, score_of: fn(Str) -> Score) -> Ladder {
+  var rows =
+    accounts.children(club).map(child => Standing { child: child.id, score: score_of(child.id) })
+  standing.give_places(edit rows)
+  Ladder { ladder: rows.map(row => describe(club, row)) }
+}
 
-  give_places(edit rungs)
-  Ladder { ladder: rungs }
+fn show(_: SignedIn<Text>, request: Request) -> Ladder {
+  club = database.members()
+  database.read(request, state => ladder_by(club, child => Score {
+    from_attacks: state.defeats.sum_by(it => it.points, child),
+    from_machines: state.awards.sum_by(it => it.points, child),
+  }))
+}
+
+fn show_week(_: SignedIn<Text>, request: Request, number: Int) -> Ladder {
+  club = database.members()
+  database.read(request, state => {
+    _ = error.found(state.weeks.get(number))
+    ladder_by(club, child => state.score_in(number, child))
+  })
 }

@@ -48,7 +48,7 @@ claim never uses private_rows.read_as except [
   state.State.rules,
 ]
 
-// This needs no Reader, so it's kept to the index that adds up each child's points.
+// This needs no Reader, so it's kept to the indexes that add up each child's points.
 claim never uses private_rows.Private.read_for_index except [state.DefeatIndexes.add_keys]
 
 // The whole club is judged in one change, and fits on one ladder.

@@ -962,6 +962,80 @@ test "the ladder adds up attacks and machines over the weeks, and ties share a p
   })
 }
 
+// ## A week's ladder
+
+const longer = `{"gates":[[1,2],[2,3],[1,2],[1,2]]}`
+const no_gates = `{"gates":[]}`
+
+// Sets a week that's built for an hour and attacked for an hour.
+fn set_week(lee: TestClient) {
+  plan = json
+    .object()
+    .object("job", json.object().put("tracks", 3).put("goal", "sort"))
+    .put("closes_at", Clock.now() + 1h)
+    .put("judging_at", Clock.now() + 2h)
+  expect lee.post("/weeks", plan.finish()).status() == 201
+}
+
+fn hand_in(child: TestClient, week: Int, design: Str) {
+  expect child.put("/weeks/{week}/my-machine", design).status() == 200
+}
+
+fn beat(child: TestClient, week: Int, builder: Str, marbles: [Int]) {
+  reply = child.post("/weeks/{week}/machines/{builder}/attacks", order(marbles))
+  expect reply.text_at("outcome") == "defeated"
+}
+
+fn an_hour_on(client: TestClient, week: Int, phase: Str) {
+  move_clock(1h)
+  expect becomes_true(10s, () => client.get("/weeks/{week}").text_at("phase") == phase)
+}
+
+// Plays and judges three weeks, and returns the leader, Ann, Bo and Cy.
+fn play_three_weeks() -> (TestClient, TestClient, TestClient, TestClient) {
+  lee = log_in("lee")
+  (ann, bo, cy) = (enroll(lee, "ann"), enroll(lee, "bo"), enroll(lee, "cy"))
+  for _ in 0..3 { set_week(lee) }
+  for (child, design) in [(ann, sound), (bo, longer), (cy, no_gates)] { hand_in(child, 1, design) }
+  for (child, design) in [(ann, no_gates), (bo, longer)] { hand_in(child, 2, design) }
+  for (child, design) in [(ann, sound), (bo, longer), (cy, sound)] { hand_in(child, 3, design) }
+
+  an_hour_on(lee, 3, "attacking")
+  beat(bo, 1, "cy", [3, 2, 1])
+  beat(bo, 1, "cy", [2, 1, 3])
+  beat(cy, 2, "ann", [3, 2, 1])
+  an_hour_on(lee, 3, "judged")
+  (lee, ann, bo, cy)
+}
+
+// Each row of the ladder at `path` is the values of its fields, in order.
+fn rows_of(client: TestClient, path: Str) -> List<Text> {
+  rows = json.parse(client.get(path).body).at("ladder").items()
+  rows.map(row => row.entries().map(field => field.value.json().replace(`"`, "")).join(" "))
+}
+
+const all_time: List<Text> = ["1 bo 221 11 210", "2 ann 160 0 160", "3 cy 90 10 80"]
+
+test "a week's ladder has only that week's points" {
+  with_server(() => {
+    (lee, ann, _, _) = play_three_weeks()
+    expect rows_of(ann, "/weeks/1/ladder") == ["1 bo 81 11 70", "2 ann 80 0 80", "3 cy 0 0 0"]
+    expect rows_of(ann, "/weeks/2/ladder") == ["1 bo 80 0 80", "2 cy 10 10 0", "3 ann 0 0 0"]
+    expect rows_of(lee, "/weeks/3/ladder") == ["1 ann 80 0 80", "1 cy 80 0 80", "3 bo 60 0 60"]
+    expect rows_of(ann, "/ladder") == all_time
+    expect ann.get("/weeks/1/ladder").json_at("ladder.0")
+      == `{"place":1,"name":"bo","points":81,"from_attacks":11,"from_machines":70}`
+    for week in [9, 0, -1] { expect ann.get("/weeks/{week}/ladder").status() == 404 }
+  })
+}
+
+test "a week's ladder has the points that an older release saved, in full" {
+  with_old_data(() => {
+    expect rows_of(log_in("lee"), "/weeks/1/ladder")
+      == ["1 cy 109 109 0", "2 ann 108 108 0", "3 bo 24 24 0", "4 di 0 0 0"]
+  })
+}
+
 // ## Faults, and requests that nobody thought of
 
 // This runs many times, each with a different crash, power loss or disk fault.

@@ -8,6 +8,7 @@ import ./machine { fits, Gate }
 import ./ranking { Verdict }
 import ./schedule { Schedule }
 import ./shape { Shape, shape_of }
+import ./standing { Score }
 
 // Children have role 0.
 pub const leader_role = 1
@@ -52,12 +53,14 @@ pub data Defeat { marbles: List<Int>, points: Size }
 // The week, the builder, the attacker and the shape of the order, so an attack has only one row.
 pub type DefeatKey = (Int, Text, Text, Shape)
 
-// The points that each attacker has earned.
-pub data DefeatIndexes { points: store.Index<Text> }
+// The points that each attacker has earned, in all and in each week.
+pub data DefeatIndexes { points: store.Index<Text>, weekly_points: store.Index<(Int, Text)> }
 
 pub DefeatIndexes is store.Indexes<DefeatKey, Private<Defeat>> {
-  fn add_keys(edit self, _key: DefeatKey, stored: Private<Defeat>) {
-    @points.add_amount(stored.owner, stored.read_for_index(@points).points)
+  fn add_keys(edit self, key: DefeatKey, stored: Private<Defeat>) {
+    earned = stored.read_for_index(@points).points
+    @points.add_amount(stored.owner, earned)
+    @weekly_points.add_amount((key.0, stored.owner), earned)
   }
 }
 
@@ -97,6 +100,13 @@ pub fn State.has_closed(self, number: Int) -> Bool {
 // The verdict on each of this week's machines that has one.
 pub fn State.verdicts_in(self, number: Int) -> List<Verdict> {
   @machines.all().under(number).keys().filter_map(key => @awards.get(key)?.verdict)
+}
+
+pub fn State.score_in(self, week: Int, child: Str) -> Score {
+  Score {
+    from_attacks: @defeats.sum_by(it => it.weekly_points, (week, child)),
+    from_machines: @awards.get((week, child))?.points else 0,
+  }
 }
 
 pub spec fn State.gates_of(self, key: (Int, Text)) -> List<Gate>? {
