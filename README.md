@@ -76,7 +76,7 @@ until it has come.
 
 ## Routes
 All but the first two need a token. A failure is `{"error": code, "message": words}`. The lists of
-weeks and defeats come 100 at a time: pass a reply's `next` as `?from=`.
+weeks, terms and defeats come 100 at a time: pass a reply's `next` as `?from=`.
 
 | Route | Who | Body, or what it shows |
 |-|-|-|
@@ -99,6 +99,8 @@ weeks and defeats come 100 at a time: pass a reply's `next` as `?from=`.
 | `GET /weeks/:number/results` | members | The ranking, and an order that defeats each unsound machine |
 | `GET /ladder` | members | Each child's points from all weeks |
 | `GET /weeks/:number/ladder` | members | The same for one week, in any phase |
+| `POST /terms`, `PUT /terms/:number` | leaders | `name`, `first_week`, `last_week`, and perhaps `best` |
+| `GET /terms`, `GET /terms/:number` | members | Those four |
 
 ## What's proved
 Of the stored data, whichever route or job changes it:

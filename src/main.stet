@@ -18,6 +18,7 @@
 // - One child fills the store. The limits on gates and defeats, and `access.player`.
 // - A request removes a leader, or changes another's password. Routes have only `members.as_staff`,
 //   which the library refuses for a peer, and the claims on `add_routes` keep them to it.
+// - A week is in two terms. The unique index of `State.terms`.
 
 import cores
 import settings
@@ -38,6 +39,7 @@ import ./ladder
 import ./replays
 import ./results
 import ./state { database, leader_role }
+import ./terms
 import ./weeks
 
 // Only these can look inside a private row, and each in access.stet has a claim about who may.
@@ -67,6 +69,7 @@ fn add_routes(edit router: http.Router<Text>) {
   replays.add_routes(edit router)
   attacks.add_routes(edit router)
   results.add_routes(edit router)
+  terms.add_routes(edit router)
   ladder.add_routes(edit router)
   clockwork.add_jobs(edit router)
   router.health("/healthz", () => true)

@@ -1036,6 +1036,123 @@ test "a week's ladder has the points that an older release saved, in full" {
   })
 }
 
+// ## Terms
+
+fn term_of(first: Int, last: Int, best: Int? = none, name: Str = "Autumn") -> Text {
+  term = json.object().put("name", name).put("first_week", first).put("last_week", last)
+  if best is some(count) { term.put("best", count).finish() } else { term.finish() }
+}
+
+fn conflict_in(reply: Reply) -> Text {
+  expect reply.status() == 409
+  reply.text_at("error")
+}
+
+test "a leader sets a term and replaces all of it, and it survives a crash" {
+  with_server(() => {
+    lee = log_in("lee")
+    ann = enroll(lee, "ann")
+    made = lee.post("/terms", term_of(1, 3, best: 2))
+    expect made.status() == 201
+    expect made.body == `{"term":1,"name":"Autumn","first_week":1,"last_week":3,"best":2}`
+
+    changed = lee.put("/terms/1", term_of(2, 9, name: "Spring"))
+    expect changed.status() == 200
+    expect changed.body == `{"term":1,"name":"Spring","first_week":2,"last_week":9,"best":null}`
+    expect lee.delete("/terms/1").status() == 405
+    expect ann.get("/terms/2").status() == 404
+    expect lee.put("/terms/2", term_of(20, 21)).status() == 404
+
+    power_loss()
+    start([])
+    expect ann.get("/terms/1").body == changed.body
+    expect conflict_in(lee.post("/terms", term_of(9, 9))) == "overlaps"
+    expect lee.post("/terms", term_of(1, 1, name: "Spring")).int_at("term") == 2
+  })
+}
+
+test "a term that's invalid, shares a week or comes from a child is refused" {
+  with_server(() => {
+    (lee, ann, _, _) = play_three_weeks()
+    expect lee.post("/terms", term_of(1, 2)).status() == 201
+    before = ann.get("/terms").body
+    expect conflict_in(lee.post("/terms", term_of(2, 5))) == "overlaps"
+    for term in [
+      term_of(5, 4),
+      term_of(0, 0),
+      term_of(3, 55),
+      term_of(100_001, 100_001),
+      term_of(3, Int.max_value()),
+      term_of(3, Int.min_value(), best: 1),
+      term_of(Int.min_value(), Int.max_value()),
+      term_of(3, 5, best: 4),
+      term_of(3, 5, best: 0),
+      term_of(3, 5, best: Int.max_value()),
+      term_of(3, 5, name: ""),
+      term_of(3, 5, name: "   "),
+      term_of(3, 5, name: "x".repeat(61)),
+      `{"name":"Autumn","first_week":3}`,
+    ] {
+      expect lee.post("/terms", term).status() == 400
+      expect lee.put("/terms/1", term).status() == 400
+    }
+
+    expect ann.post("/terms", term_of(3, 5)).status() == 403
+    expect ann.put("/terms/1", term_of(3, 5)).status() == 403
+    expect ann.get("/terms").body == before
+
+    expect lee.post("/terms", term_of(3, 54)).int_at("term") == 2
+    expect ann.get("/terms").int_at("terms.0.term") == 2
+    expect conflict_in(lee.put("/terms/1", term_of(1, 3))) == "overlaps"
+    expect ann.get("/terms/1").int_at("last_week") == 2
+  })
+}
+
+test "a term may be at each of its limits, and its best may be sent as null" {
+  with_server(() => {
+    lee = log_in("lee")
+    name = " " + "é".repeat(59)
+    expect lee.post("/terms", term_of(100_000, 100_051, best: 52, name: name)).text_at("name")
+      == name
+    expect lee.post("/terms", `{"name":"x","first_week":1,"last_week":1,"best":null}`).status()
+      == 201
+  })
+}
+
+test "of several terms that claim one week at once, only one gets it" {
+  with_server(() => {
+    lee = log_in("lee")
+    expect lee.post("/terms", term_of(1, 1)).status() == 201
+    replies = simulate(only: [], () => tasks.map_index(3, i => {
+      if i == 0 {
+        lee.put("/terms/1", term_of(1, 5))
+      } else {
+        lee.post("/terms", term_of(5, 5 + i))
+      }
+    }))
+
+    refused = replies.filter(reply => reply.status() >= 300)
+    expect refused.map(reply => conflict_in(reply)) == ["overlaps", "overlaps"]
+  })
+}
+
+test "the pages of terms have each term once, with the newest first" {
+  (count, sizes) = each<(Int, List<Int>)>((0, [0]), (100, [100]), (101, [100, 1]))
+  with_server(() => {
+    lee = log_in("lee")
+    for i in 0..count {
+      expect lee.post("/terms", term_of(500 - i, 500 - i)).status() == 201
+    }
+
+    pages = pages_of(lee, "/terms").map(page => {
+      List.filled_by(page.int_at("terms.size"), i => page.int_at("terms.{i}.term"))
+    })
+
+    expect pages.map(page => Int(page.size)) == sizes
+    expect pages.flat_map(page => page) == List.filled_by(count, i => count - i)
+  })
+}
+
 // ## Faults, and requests that nobody thought of
 
 // This runs many times, each with a different crash, power loss or disk fault.
@@ -1167,6 +1284,9 @@ fn set_up_club(name: Str) -> Customer {
   expect lee.put("{attacking}/judging", judging_at(Clock.now() + day)).status() == 200
   expect rival.post("{attacking}/machines/{name}/attacks", order([3, 2, 1])).status() == 200
   expect rival.post("{attacking}/machines/{name}/replay", order([3, 2, 1])).status() == 200
+  number = lee.get("/weeks").int_at("weeks.0.week")
+  term = "/terms/{lee.post("/terms", term_of(number - 1, number)).int_at("term")}"
+  expect lee.put(term, term_of(number - 1, number, best: 1)).status() == 200
   Customer {
     people: [child, rival],
     staff: [lee, spare],
@@ -1176,6 +1296,8 @@ fn set_up_club(name: Str) -> Customer {
       "PUT /weeks/:number",
       "PUT /weeks/:number/judging",
       "PUT /my-password",
+      "POST /terms",
+      "PUT /terms/:number",
     ],
   }
 }

@@ -9,6 +9,7 @@ import ./ranking { Verdict }
 import ./schedule { Schedule }
 import ./shape { Shape, shape_of }
 import ./standing { Score }
+import ./term { Term }
 
 // Children have role 0.
 pub const leader_role = 1
@@ -74,6 +75,15 @@ pub AwardIndexes is store.Indexes<(Int, Text), Award> {
   fn add_keys(edit self, key: (Int, Text), award: Award) { @points.add_amount(key.1, award.points) }
 }
 
+// The store refuses any change that would leave a week in two terms.
+pub data TermIndexes { week: store.Index<Int> }
+
+pub TermIndexes is store.Indexes<Int, Term> {
+  fn add_keys(edit self, _number: Int, term: Term) {
+    for week in term.first_week..=term.last_week { @week.add_unique(week) }
+  }
+}
+
 pub type State {
   // By number, from 1.
   pub weeks: store.Table<Int, Week, store.InMemory, WeekIndexes> = store.Table(),
@@ -86,6 +96,9 @@ pub type State {
 
   // By week and builder.
   pub awards: store.Table<(Int, Text), Award, store.InMemory, AwardIndexes> = store.Table(),
+
+  // By number, from 1.
+  pub terms: store.Table<Int, Term, store.InMemory, TermIndexes> = store.Table(),
 }
 
 pub State is store.Tables
@@ -101,6 +114,9 @@ pub fn State.has_closed(self, number: Int) -> Bool {
 pub fn State.verdicts_in(self, number: Int) -> List<Verdict> {
   @machines.all().under(number).keys().filter_map(key => @awards.get(key)?.verdict)
 }
+
+// The number of the term that this week is in.
+pub fn State.term_of(self, week: Int) -> Int? { @terms.find(it => it.week, week)?.0 }
 
 pub fn State.score_in(self, week: Int, child: Str) -> Score {
   Score {
@@ -135,7 +151,7 @@ pub fn State.remove_member(edit self, tx: Tx, id: Str) {
   require tx.members.get(id) is none
 
   // A new table won't compile until it's listed here.
-  State { weeks: _, machines: _, defeats: _, awards: _ } = self
+  State { weeks: _, machines: _, defeats: _, awards: _, terms: _ } = self
   for number in @weeks.all().keys() {
     if @weeks.get(number) is some(week) and week.is_building(tx.now) {
       @machines.remove((number, id))
@@ -150,7 +166,7 @@ pub State is saved_state.Stored {
   // saved.
   fn rules(before: State, after: State, edit tx: Tx) {
     // A new table won't compile until it's listed here.
-    State { weeks, machines, defeats, awards } = after
+    State { weeks, machines, defeats, awards, terms } = after
 
     set_by_leader = weeks.all_changes(before.weeks, (_, old_week, new_week) => {
       is_same_plan = old_week?.job == new_week?.job and old_week?.schedule == new_week?.schedule
@@ -343,6 +359,13 @@ pub State is saved_state.Stored {
       paid_by_rank,
     )
     proved require kept_paid_by_rank
+
+    led = terms.all_changes(before.terms, (_, _, new_term) => {
+      tx.role >= leader_role and new_term is not none
+    })
+
+    kept_led = tx.keeps_rule("only a leader sets a term, and none is removed", led)
+    proved require kept_led
 
     // This is proved and never run. A change gets about a second, and the largest club's judging
     // would take half of that if it were done twice.

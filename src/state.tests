@@ -337,3 +337,24 @@ test "results are final" {
   )
   expect not is_allowed(before, "ann", judging_at, state => state.awards.remove((1, "ann")))
 }
+
+fn term_of_weeks(first_week: Int, last_week: Int) -> Term {
+  Term { name: "Autumn", first_week, last_week, best: none }
+}
+
+test "only a leader sets or changes a term, and nobody removes one" {
+  var before = State {}
+  before.terms.put(1, term_of_weeks(1, 1))
+  (who, number) = (each("leader", "ann", ""), each(1, 2))
+  allowed = is_allowed(before, who, early, state => state.terms.put(number, term_of_weeks(2, 3)))
+  expect allowed == (who == "leader")
+  expect not is_allowed(before, who, early, state => state.terms.remove(1))
+}
+
+test "the store finds a clash just when two terms share a week" {
+  var state = State {}
+  state.terms.put(1, term_of_weeks(3, 5))
+  first = each(1..8)
+  last = each(first..8)
+  expect state.terms.has_conflict(2, term_of_weeks(first, last)) == (first <= 5 and last >= 3)
+}
