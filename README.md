@@ -89,7 +89,7 @@ weeks, terms and defeats come 100 at a time: pass a reply's `next` as `?from=`.
 | `DELETE /children/:name` | leaders | |
 | `POST /weeks`, `PUT /weeks/:number` | leaders | `job`, `closes_at`, and perhaps `judging_at` |
 | `PUT /weeks/:number/judging` | leaders | `judging_at`, in the future and after `closes_at`. Works during the attacks too |
-| `GET /weeks`, `GET /weeks/:number` | members | The job, its deadlines and its `phase` |
+| `GET /weeks`, `GET /weeks/:number` | members | The job, its deadlines, its `phase`, and its `term` or null |
 | `PUT /weeks/:number/my-machine`, or `DELETE` | children | `gates` |
 | `GET /weeks/:number/machines` | members | The machines that the caller may see |
 | `GET /weeks/:number/machines/:builder` | members | One machine's gates |

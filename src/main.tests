@@ -1108,6 +1108,23 @@ test "a term that's invalid, shares a week or comes from a child is refused" {
   })
 }
 
+test "a week shows the term that it's in now, wherever it's shown" {
+  with_server(() => {
+    (lee, ann, _, _) = play_three_weeks()
+    for term in [term_of(1, 2), term_of(3, 54)] { expect lee.post("/terms", term).status() == 201 }
+    expect ann.get("/weeks/2").int_at("term") == 1 and ann.get("/weeks/3").int_at("term") == 2
+
+    expect lee.put("/terms/1", term_of(1, 1)).status() == 200
+    expect ann.get("/weeks/2").json_at("term") == "null"
+    listed = ann.get("/weeks")
+    expect List.filled_by(3, i => listed.json_at("weeks.{i}.term")) == ["2", "null", "1"]
+
+    expect lee.post("/weeks", sort_three).int_at("term") == 2
+    expect lee.put("/weeks/4", sort_three).int_at("term") == 2
+    expect lee.put("/weeks/4/judging", judging_at(Clock.now() + day * 3)).int_at("term") == 2
+  })
+}
+
 test "a term may be at each of its limits, and its best may be sent as null" {
   with_server(() => {
     lee = log_in("lee")

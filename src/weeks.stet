@@ -15,8 +15,9 @@ pub fn add_routes(edit router: http.Router<Text>) {
   router.write("PUT /weeks/:number/judging", move_judging)
 }
 
-data WeekResponse is Json {
+data WeekResponse {
   week: Int,
+  term: Int?,
   phase: Phase,
   job: Job,
   instructions: Text,
@@ -24,9 +25,12 @@ data WeekResponse is Json {
   judging_at: Moment,
 }
 
-fn describe(number: Int, week: Week) -> WeekResponse {
+WeekResponse is Json { writes_null = true }
+
+fn describe(state: State, number: Int, week: Week) -> WeekResponse {
   WeekResponse {
     week: number,
+    term: state.term_of(number),
     phase: week.phase,
     job: week.job,
     instructions: week.job.instructions(),
@@ -47,13 +51,14 @@ WeeksResponse is Json { writes_null = true }
 fn list(_: SignedIn<Text>, request: Request, cursor: Cursor) -> WeeksResponse {
   database.read(request, state => {
     weeks = state.weeks.all().reversed()
-    page = weeks.page(cursor.from, page_size, (number, week) => describe(number, week))
+    page = weeks.page(cursor.from, page_size, (number, week) => describe(state, number, week))
     WeeksResponse { weeks: page.items, next: page.next }
   })
 }
 
 fn show(_: SignedIn<Text>, number: Int) -> WeekResponse {
-  describe(number, error.found(database.state().weeks.get(number)))
+  state = database.state()
+  describe(state, number, error.found(state.weeks.get(number)))
 }
 
 data Plan is Json { job: Job, closes_at: Moment, judging_at: Moment? }
@@ -72,7 +77,7 @@ fn create(leader: Staff<Text>, request: Request, plan: Plan) -> Response {
     number = state.weeks.size() + 1  // No week is ever removed.
     week = plan.to_week(tx.now)
     state.weeks.insert(number, week)
-    Created(describe(number, week)).respond()
+    Created(describe(state, number, week)).respond()
   })
 }
 
@@ -85,7 +90,7 @@ fn replan(leader: Staff<Text>, request: Request, number: Int, plan: Plan) -> Res
     }
 
     state.weeks.put(number, week)
-    http.json_of(200, describe(number, week))
+    http.json_of(200, describe(state, number, week))
   })
 }
 
@@ -100,7 +105,7 @@ fn move_judging(leader: Staff<Text>, request: Request, number: Int, new: NewJudg
     error.check(week.schedule.closes_at < new.judging_at, "judging_at has to be after closes_at")
     week.schedule.judging_at = new.judging_at
     state.weeks.put(number, week)
-    http.json_of(200, describe(number, week))
+    http.json_of(200, describe(state, number, week))
   })
 }
 
