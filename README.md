@@ -101,6 +101,7 @@ weeks, terms and defeats come 100 at a time: pass a reply's `next` as `?from=`.
 | `GET /weeks/:number/ladder` | members | The same for one week, in any phase |
 | `POST /terms`, `PUT /terms/:number` | leaders | `name`, `first_week`, `last_week`, and perhaps `best` |
 | `GET /terms`, `GET /terms/:number` | members | Those four |
+| `GET /terms/:number/ladder` | members | Each child's points from their `best` weeks of the term, and their `counted_weeks` |
 
 ## What's proved
 Of the stored data, whichever route or job changes it:

@@ -1,37 +1,56 @@
-// The routes for the ladders: the club's, which adds up every week's points, and each week's.
+// The routes for the ladders: the club's, which adds up every week's points, each week's and each
+// term's.
 import error
 import json { Json }
 import server/http { Request, SignedIn }
 import server/members { Members }
 import server/verbs { Verbs }
 import ./accounts
-import ./standing { Score, Standing }
-import ./state { database }
+import ./standing { Score, Standing, WeekScore }
+import ./state { database, State }
+import ./term { Term }
 
 pub fn add_routes(edit router: http.Router<Text>) {
   router.read("GET /ladder", show)
   router.read("GET /weeks/:number/ladder", show_week)
+  router.read("GET /terms/:number/ladder", show_term)
 }
 
-data Rung { place: Int, name: Text?, points: Int, from_attacks: Int, from_machines: Int }
+// Only a term's ladder shows `counted_weeks`.
+data Rung {
+  place: Int,
+  name: Text?,
+  points: Int,
+  from_attacks: Int,
+  from_machines: Int,
+  counted_weeks: List<Int>??,
+}
+
+Rung is Json { writes_null = true }
 data Ladder is Json { ladder: List<Rung> }
 
-fn describe(club: Members, row: Standing) -> Rung {
-  Rung {
-    place: row.place,
-    name: club.get(row.child)?.name,
-    points: row.score.points(),
-    from_attacks: row.score.from_attacks,
-    from_machines: row.score.from_machines,
+fn describe(club: Members, rows: [Standing]) -> Ladder {
+  Ladder {
+    ladder: rows.map(row => Rung {
+      place: row.place,
+      name: club.get(row.child)?.name,
+      points: row.score.points(),
+      from_attacks: row.score.from_attacks,
+      from_machines: row.score.from_machines,
+      counted_weeks: if row.counted_weeks is none { none } else { some(row.counted_weeks) },
+    }),
   }
 }
 
-// Places every child who's in the club, given a score for each one's id.
-fn ladder_by(club: Members, score_of: fn(Str) -> Score) -> Ladder {
-  var rows =
-    accounts.children(club).map(child => Standing { child: child.id, score: score_of(child.id) })
+// Places every child who's in the club, given the row for each one's id.
+fn place_children(club: Members, row_for: fn(Str) -> Standing) -> List<Standing> {
+  var rows = accounts.children(club).map(child => row_for(child.id))
   standing.give_places(edit rows)
-  Ladder { ladder: rows.map(row => describe(club, row)) }
+  rows
+}
+
+fn ladder_by(club: Members, score_of: fn(Str) -> Score) -> Ladder {
+  describe(club, place_children(club, child => Standing { child, score: score_of(child) }))
 }
 
 fn show(_: SignedIn<Text>, request: Request) -> Ladder {
@@ -47,5 +66,21 @@ fn show_week(_: SignedIn<Text>, request: Request, number: Int) -> Ladder {
   database.read(request, state => {
     _ = error.found(state.weeks.get(number))
     ladder_by(club, child => state.score_in(number, child))
+  })
+}
+
+// The term's ladder as it stands now.
+fn term_standings(state: State, club: Members, term: Term) -> List<Standing> {
+  weeks = term.weeks()
+  place_children(club, child => {
+    scores = weeks.map(week => WeekScore { week, score: state.score_in(week, child) })
+    standing.over_weeks(child, scores, term.best else weeks.size)
+  })
+}
+
+fn show_term(_: SignedIn<Text>, request: Request, number: Int) -> Ladder {
+  club = database.members()
+  database.read(request, state => {
+    describe(club, term_standings(state, club, error.found(state.terms.get(number))))
   })
 }

@@ -1170,6 +1170,43 @@ test "the pages of terms have each term once, with the newest first" {
   })
 }
 
+// ## A term's ladder
+
+test "a term's ladder counts each child's best weeks, and the earlier of equal ones" {
+  with_server(() => {
+    (lee, ann, _, _) = play_three_weeks()
+    expect ann.get("/terms/1/ladder").status() == 404
+    expect lee.post("/terms", term_of(1, 3, best: 2)).status() == 201
+    expect rows_of(ann, "/terms/1/ladder")
+      == ["1 bo 161 11 150 [1,2]", "2 ann 160 0 160 [1,3]", "3 cy 90 10 80 [2,3]"]
+    expect ann.get("/terms/1/ladder").json_at("ladder.2")
+      == `{"place":3,"name":"cy","points":90,"from_attacks":10,"from_machines":80,"counted_weeks":[2,3]}`
+
+    expect lee.put("/terms/1", term_of(1, 3, best: 1)).status() == 200
+    expect rows_of(ann, "/terms/1/ladder")
+      == ["1 bo 81 11 70 [1]", "2 ann 80 0 80 [1]", "2 cy 80 0 80 [3]"]
+
+    expect lee.put("/terms/1", term_of(1, 3)).status() == 200
+    expect rows_of(ann, "/terms/1/ladder")
+      == ["1 bo 221 11 210 [1,2,3]", "2 ann 160 0 160 [1,3]", "3 cy 90 10 80 [2,3]"]
+
+    expect lee.post("/terms", term_of(4, 55)).status() == 201
+    expect rows_of(ann, "/terms/2/ladder") == ["1 ann 0 0 0 []", "1 bo 0 0 0 []", "1 cy 0 0 0 []"]
+    expect rows_of(ann, "/ladder") == all_time
+  })
+}
+
+test "a term's ladder has the points that an older release saved, in full" {
+  with_old_data(() => {
+    lee = log_in("lee")
+    expect lee.get("/terms").body == `{"terms":[],"next":null}`
+    expect lee.get("/weeks/1").json_at("term") == "null"
+    expect lee.post("/terms", term_of(1, 1)).status() == 201
+    expect rows_of(lee, "/terms/1/ladder")
+      == ["1 cy 109 109 0 [1]", "2 ann 108 108 0 [1]", "3 bo 24 24 0 [1]", "4 di 0 0 0 []"]
+  })
+}
+
 // ## Faults, and requests that nobody thought of
 
 // This runs many times, each with a different crash, power loss or disk fault.

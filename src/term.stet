@@ -17,3 +17,7 @@ pub data Term { name: TermName, first_week: FirstWeek, last_week: Int, best: Int
     "best has to be from 1 to the term's number of weeks"
 
 pub Term is Json
+
+pub fn Term.weeks(self) -> List<Int> {
+  List.filled_by(@last_week - @first_week + 1, i => @first_week + i)
+}
