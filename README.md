@@ -100,7 +100,8 @@ weeks, terms and defeats come 100 at a time: pass a reply's `next` as `?from=`.
 | `GET /ladder` | members | Each child's points from all weeks |
 | `GET /weeks/:number/ladder` | members | The same for one week, in any phase |
 | `POST /terms`, `PUT /terms/:number` | leaders | `name`, `first_week`, `last_week`, and perhaps `best` |
-| `GET /terms`, `GET /terms/:number` | members | Those four |
+| `GET /terms`, `GET /terms/:number` | members | Those four, whether it has `ended`, and its `winners` |
+| `POST /terms/:number/end` | leaders | Fixes the term's ladder for good, once all of its weeks are judged |
 | `GET /terms/:number/ladder` | members | Each child's points from their `best` weeks of the term, and their `counted_weeks` |
 
 ## What's proved

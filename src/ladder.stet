@@ -16,7 +16,8 @@ pub fn add_routes(edit router: http.Router<Text>) {
   router.read("GET /terms/:number/ladder", show_term)
 }
 
-// Only a term's ladder shows `counted_weeks`.
+// `name` is none for a child who left after the term ended. Only a term's ladder shows
+// `counted_weeks`.
 data Rung {
   place: Int,
   name: Text?,
@@ -70,7 +71,7 @@ fn show_week(_: SignedIn<Text>, request: Request, number: Int) -> Ladder {
 }
 
 // The term's ladder as it stands now.
-fn term_standings(state: State, club: Members, term: Term) -> List<Standing> {
+pub fn term_standings(state: State, club: Members, term: Term) -> List<Standing> {
   weeks = term.weeks()
   place_children(club, child => {
     scores = weeks.map(week => WeekScore { week, score: state.score_in(week, child) })
@@ -81,6 +82,7 @@ fn term_standings(state: State, club: Members, term: Term) -> List<Standing> {
 fn show_term(_: SignedIn<Text>, request: Request, number: Int) -> Ladder {
   club = database.members()
   database.read(request, state => {
-    describe(club, term_standings(state, club, error.found(state.terms.get(number))))
+    term = error.found(state.terms.get(number))
+    describe(club, state.final_ladders.get(number) else term_standings(state, club, term))
   })
 }

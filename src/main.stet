@@ -19,6 +19,8 @@
 // - A request removes a leader, or changes another's password. Routes have only `members.as_staff`,
 //   which the library refuses for a peer, and the claims on `add_routes` keep them to it.
 // - A week is in two terms. The unique index of `State.terms`.
+// - A term's weeks or ladder change after it has ended. Its ladder is saved with ids and no names,
+//   and `State.rules` keeps that row and the term as they are.
 
 import cores
 import settings

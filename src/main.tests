@@ -1036,6 +1036,32 @@ test "a week's ladder has the points that an older release saved, in full" {
   })
 }
 
+test "a child's weekly ladders add up to their all-time points" {
+  with_old_data(() => {
+    (lee, ann, bo, cy, di) = resume_old_week()
+    defeat_many(di, "bo", 3)
+    set_week(lee)
+    for (child, design) in [(ann, no_gates), (bo, longer), (di, sound)] {
+      hand_in(child, 2, design)
+    }
+
+    an_hour_on(lee, 2, "attacking")
+    for child in [cy, di] { beat(child, 2, "ann", [3, 2, 1]) }
+    an_hour_on(lee, 2, "judged")
+
+    var totals = Map<Text, Int>()
+    for (path, sign) in [("/weeks/1/ladder", 1), ("/weeks/2/ladder", 1), ("/ladder", -1)] {
+      for row in json.parse(lee.get(path).body).at("ladder").items() {
+        for field in ["points", "from_attacks", "from_machines"] {
+          totals.get_or_insert("{row.at("name").text()} {field}", 0) += sign * row.at(field).int()
+        }
+      }
+    }
+
+    expect totals.values() == List.filled(12, 0)
+  })
+}
+
 // ## Terms
 
 fn term_of(first: Int, last: Int, best: Int? = none, name: Str = "Autumn") -> Text {
@@ -1054,11 +1080,13 @@ test "a leader sets a term and replaces all of it, and it survives a crash" {
     ann = enroll(lee, "ann")
     made = lee.post("/terms", term_of(1, 3, best: 2))
     expect made.status() == 201
-    expect made.body == `{"term":1,"name":"Autumn","first_week":1,"last_week":3,"best":2}`
+    expect made.body
+      == `{"term":1,"name":"Autumn","first_week":1,"last_week":3,"best":2,"ended":false,"winners":[]}`
 
     changed = lee.put("/terms/1", term_of(2, 9, name: "Spring"))
     expect changed.status() == 200
-    expect changed.body == `{"term":1,"name":"Spring","first_week":2,"last_week":9,"best":null}`
+    expect changed.body
+      == `{"term":1,"name":"Spring","first_week":2,"last_week":9,"best":null,"ended":false,"winners":[]}`
     expect lee.delete("/terms/1").status() == 405
     expect ann.get("/terms/2").status() == 404
     expect lee.put("/terms/2", term_of(20, 21)).status() == 404
@@ -1207,6 +1235,143 @@ test "a term's ladder has the points that an older release saved, in full" {
   })
 }
 
+// ## Ending a term
+
+fn end_term(client: TestClient, number: Int) -> Reply { client.post("/terms/{number}/end", "") }
+
+// The winners in a reply that shows an ended term.
+fn winners_in(reply: Reply) -> Text {
+  expect reply.status() == 200 and reply.json_at("ended") == "true"
+  reply.json_at("winners")
+}
+
+test "a term's ladder follows its weeks as they're played, and it ends only once they're judged" {
+  with_server(() => {
+    (lee, ann, bo, cy) = play_three_weeks()
+    expect lee.post("/terms", term_of(3, 4)).status() == 201
+    expect conflict_in(end_term(lee, 1)) == "not_judged"
+
+    set_week(lee)
+    expect ann.get("/weeks/4").int_at("term") == 1
+    no_points: List<Text> = ["1 ann 0 0 0", "1 bo 0 0 0", "1 cy 0 0 0"]
+    expect rows_of(ann, "/weeks/4/ladder") == no_points
+    hand_in(bo, 4, no_gates)
+    expect rows_of(ann, "/weeks/4/ladder") == no_points
+
+    an_hour_on(lee, 4, "attacking")
+    beat(cy, 4, "bo", [3, 2, 1])
+    expect rows_of(ann, "/weeks/4/ladder")[0] == "1 cy 10 10 0"
+    expect rows_of(ann, "/terms/1/ladder")[0] == "1 cy 90 10 80 [3,4]"
+    expect conflict_in(end_term(lee, 1)) == "not_judged"
+
+    an_hour_on(lee, 4, "judged")
+    expect end_term(cy, 1).status() == 403 and end_term(lee, 2).status() == 404
+    open = ann.get("/terms/1")
+    expect open.json_at("ended") == "false" and open.json_at("winners") == "[]"
+    standing = ann.get("/terms/1/ladder").body
+    expect winners_in(end_term(lee, 1)) == `["cy"]`
+    expect ann.get("/terms/1/ladder").body == standing
+  })
+}
+
+test "an ended term's ladder is fixed, except that a removed child's name is erased" {
+  with_server(() => {
+    (lee, _, bo, _) = play_three_weeks()
+    expect lee.post("/terms", term_of(3, 3)).status() == 201
+    expect winners_in(end_term(lee, 1)) == `["ann","cy"]`
+    expect rows_of(bo, "/ladder") == all_time
+
+    expect lee.delete("/children/ann").status() == 204
+    for name in ["ann", "di"] { _ = enroll(lee, name) }
+    power_loss()
+    start([])
+    expect conflict_in(lee.put("/terms/1", term_of(3, 3))) == "term_ended"
+    expect conflict_in(end_term(lee, 1)) == "term_ended"
+    expect conflict_in(lee.post("/terms", term_of(3, 4))) == "overlaps"
+
+    expect rows_of(bo, "/terms/1/ladder")
+      == ["1 null 80 0 80 [3]", "1 cy 80 0 80 [3]", "3 bo 60 0 60 [3]"]
+    expect winners_in(bo.get("/terms/1")) == `[null,"cy"]`
+    expect bo.get("/terms").json_at("terms.0") == bo.get("/terms/1").body
+    expect rows_of(bo, "/weeks/3/ladder")
+      == ["1 cy 80 0 80", "2 bo 60 0 60", "3 ann 0 0 0", "3 di 0 0 0"]
+  })
+}
+
+test "a child who's removed before a term ends isn't on its ladder, and nobody wins with 0" {
+  with_server(() => {
+    (lee, ann, _, _) = play_three_weeks()
+    expect lee.post("/terms", term_of(1, 2)).status() == 201
+    expect lee.delete("/children/bo").status() == 204
+    expect winners_in(end_term(lee, 1)) == `["ann"]`
+    expect rows_of(ann, "/terms/1/ladder") == ["1 ann 80 0 80 [1]", "2 cy 10 10 0 [2]"]
+
+    expect lee.post("/terms", term_of(4, 4)).status() == 201
+    set_week(lee)
+    for phase in ["attacking", "judged"] { an_hour_on(lee, 4, phase) }
+    expect winners_in(end_term(lee, 2)) == "[]"
+    expect rows_of(ann, "/terms/2/ladder") == ["1 ann 0 0 0 []", "1 cy 0 0 0 []"]
+  })
+}
+
+// Cy joined last, so her id is the one that a counter might give out again.
+test "an ending that's sent again with its idempotency key doesn't name a removed winner" {
+  with_server(() => {
+    (lee, _, _, _) = play_three_weeks()
+    for week in [3, 2] {
+      expect lee.post("/terms", term_of(week, week)).status() == 201
+    }
+
+    keyed = lee.with_header("idempotency-key", "a new key")
+    for _ in 0..2 { expect winners_in(end_term(keyed, 1)) == `["ann","cy"]` }
+    expect conflict_in(end_term(keyed, 2)) == "key_reused"
+
+    expect lee.delete("/children/cy").status() == 204
+    start([])
+    _ = enroll(lee, "cy")
+    expect winners_in(end_term(keyed, 1)) == `["ann",null]`
+  })
+}
+
+test "a term that's ended, changed and loses its winner all at once ends as it stood" {
+  with_server(() => {
+    (lee, ann, _, _) = play_three_weeks()
+    expect lee.post("/terms", term_of(1, 1)).status() == 201
+    replies = simulate(only: [], () => tasks.map_index(4, i => match i {
+      0 => lee.put("/terms/1", term_of(2, 2))
+      1 => lee.delete("/children/bo")
+      else => end_term(lee, 1)
+    }))
+
+    expect replies[2..].map(reply => reply.status()).sorted() == [200, 409]
+    rows = rows_of(ann, "/terms/1/ladder")
+    expected: List<Text> = match (replies[0].status(), rows.size) {
+      (200, 2) => ["1 cy 10 10 0 [2]", "2 ann 0 0 0 []"]
+      (200, 3) => ["1 null 80 0 80 [2]", "2 cy 10 10 0 [2]", "3 ann 0 0 0 []"]
+      (409, 2) => ["1 ann 80 0 80 [1]", "2 cy 0 0 0 []"]
+      (409, 3) => ["1 null 81 11 70 [1]", "2 ann 80 0 80 [1]", "3 cy 0 0 0 []"]
+      else => panic("no order of the requests gives this")
+    }
+
+    expect rows == expected
+  })
+}
+
+test "whatever fails as a term ends, an ending that was acknowledged holds" {
+  with_server(() => {
+    (lee, ann, _, _) = play_three_weeks()
+    expect lee.post("/terms", term_of(1, 3, best: 2)).status() == 201
+    standing = ann.get("/terms/1/ladder").body
+    reply = simulate(() => end_term(lee, 1))
+    retry = end_term(lee, 1)
+    if reply.end is :status(200) { expect conflict_in(retry) == "term_ended" }
+
+    _ = enroll(lee, "di")
+    expect winners_in(ann.get("/terms/1")) == `["bo"]`
+    expect ann.get("/terms/1/ladder").body == standing
+  })
+}
+
 // ## Faults, and requests that nobody thought of
 
 // This runs many times, each with a different crash, power loss or disk fault.
@@ -1341,6 +1506,8 @@ fn set_up_club(name: Str) -> Customer {
   number = lee.get("/weeks").int_at("weeks.0.week")
   term = "/terms/{lee.post("/terms", term_of(number - 1, number)).int_at("term")}"
   expect lee.put(term, term_of(number - 1, number, best: 1)).status() == 200
+  judged = lee.post("/terms", term_of(number - 2, number - 2)).int_at("term")
+  expect end_term(lee, judged).status() == 200
   Customer {
     people: [child, rival],
     staff: [lee, spare],
@@ -1352,6 +1519,7 @@ fn set_up_club(name: Str) -> Customer {
       "PUT /my-password",
       "POST /terms",
       "PUT /terms/:number",
+      "POST /terms/:number/end",
     ],
   }
 }

@@ -48,3 +48,8 @@ pub fn give_places(edit rows: List<Standing>) {
     rows[at].place = if is_tied { rows[at - 1].place } else { at + 1 }
   }
 }
+
+// The ids of those in first place, unless nobody scored.
+pub fn winners(rows: [Standing]) -> List<Text> {
+  rows.filter(row => row.place == 1 and row.score.points() > 0).map(row => row.child)
+}

@@ -8,7 +8,7 @@ import ./machine { fits, Gate }
 import ./ranking { Verdict }
 import ./schedule { Schedule }
 import ./shape { Shape, shape_of }
-import ./standing { Score }
+import ./standing { Score, Standing }
 import ./term { Term }
 
 // Children have role 0.
@@ -99,6 +99,9 @@ pub type State {
 
   // By number, from 1.
   pub terms: store.Table<Int, Term, store.InMemory, TermIndexes> = store.Table(),
+
+  // By term. A term has ended once its ladder is saved here.
+  pub final_ladders: store.Table<Int, List<Standing>> = store.Table(),
 }
 
 pub State is store.Tables
@@ -151,7 +154,7 @@ pub fn State.remove_member(edit self, tx: Tx, id: Str) {
   require tx.members.get(id) is none
 
   // A new table won't compile until it's listed here.
-  State { weeks: _, machines: _, defeats: _, awards: _, terms: _ } = self
+  State { weeks: _, machines: _, defeats: _, awards: _, terms: _, final_ladders: _ } = self
   for number in @weeks.all().keys() {
     if @weeks.get(number) is some(week) and week.is_building(tx.now) {
       @machines.remove((number, id))
@@ -166,7 +169,7 @@ pub State is saved_state.Stored {
   // saved.
   fn rules(before: State, after: State, edit tx: Tx) {
     // A new table won't compile until it's listed here.
-    State { weeks, machines, defeats, awards, terms } = after
+    State { weeks, machines, defeats, awards, terms, final_ladders } = after
 
     set_by_leader = weeks.all_changes(before.weeks, (_, old_week, new_week) => {
       is_same_plan = old_week?.job == new_week?.job and old_week?.schedule == new_week?.schedule
@@ -366,6 +369,21 @@ pub State is saved_state.Stored {
 
     kept_led = tx.keeps_rule("only a leader sets a term, and none is removed", led)
     proved require kept_led
+
+    ended_in_time = final_ladders.all_changes(before.final_ladders, (number, _, _) => {
+      term = terms.get(number) else return false
+      tx.role >= leader_role
+        and every week in term.first_week..=term.last_week { weeks.get(week)?.phase == :judged }
+    })
+
+    kept_ended_in_time =
+      tx.keeps_rule("only a leader ends a term, once all of its weeks are judged", ended_in_time)
+    proved require kept_ended_in_time
+
+    stays_ended = final_ladders.all_old_rows(before.final_ladders, _ => false)
+      and terms.all_changes(before.terms, (number, _, _) => not final_ladders.has(number))
+    kept_stays_ended = tx.keeps_rule("an ended term and its ladder never change", stays_ended)
+    proved require kept_stays_ended
 
     // This is proved and never run. A change gets about a second, and the largest club's judging
     // would take half of that if it were done twice.

@@ -358,3 +358,29 @@ test "the store finds a clash just when two terms share a week" {
   last = each(first..8)
   expect state.terms.has_conflict(2, term_of_weeks(first, last)) == (first <= 5 and last >= 3)
 }
+
+fn final_ladder(points: Size) -> List<Standing> {
+  [Standing { child: "ann", score: Score { from_attacks: points, from_machines: 0 } }]
+}
+
+test "only a leader ends a term, and only once each of its weeks is there and judged" {
+  (who, phase, last_week, number) =
+    (each("leader", "ann", ""), each(Phase.all), each(2, 3), each(1, 2))
+  var before = state_in(:judged)
+  before.weeks.put(2, week_in(phase))
+  before.terms.put(1, term_of_weeks(1, last_week))
+  allowed =
+    is_allowed(before, who, judging_at, state => state.final_ladders.put(number, final_ladder(0)))
+  expect allowed == (who == "leader" and phase == :judged and last_week == 2 and number == 1)
+}
+
+test "an ended term keeps its weeks and its ladder" {
+  var before = state_in(:judged)
+  before.terms.put(1, term_of_weeks(1, 1))
+  before.final_ladders.put(1, final_ladder(10))
+  expect not is_allowed(before, "leader", judging_at, state => match each(0..3) {
+    0 => state.terms.put(1, term_of_weeks(1, 2))
+    1 => state.final_ladders.put(1, final_ladder(11))
+    else => state.final_ladders.remove(1)
+  })
+}
