@@ -22,7 +22,7 @@ data Rung { name: Text, points: Int }
 data Ladder is Json { ladder: List<Rung> }
 
 // Starts the server, and waits until it says that it's ready.
-fn start() -> exec.Child {
+pub fn start() -> exec.Child {
   program = settings.program("PROGRAM") else panic("PROGRAM isn't set")
   options = exec.Start {
     output: :pipe,
@@ -39,11 +39,11 @@ fn start() -> exec.Child {
   server
 }
 
-fn credentials(name: Str) -> Text {
+pub fn credentials(name: Str) -> Text {
   json.object().put("name", name).put("password", "{name} password").finish()
 }
 
-fn log_in(name: Str) -> web.Client {
+pub fn log_in(name: Str) -> web.Client {
   url = settings.url("URL") else panic("URL isn't set")
   var client = web.Client { site: web.site(url) }
   token = client.post_json<Session>("/login", credentials(name)).token
@@ -51,11 +51,11 @@ fn log_in(name: Str) -> web.Client {
   client
 }
 
-fn put(client: web.Client, path: Url, body: Str) {
+pub fn put(client: web.Client, path: Url, body: Str) {
   _ = client.request(path, web.Request { method: "PUT", body: :json(body) })
 }
 
-fn plan(building: Duration, attacking: Duration) -> Text {
+pub fn plan(building: Duration, attacking: Duration) -> Text {
   json
     .object()
     .object("job", json.object().put("tracks", 10).put("goal", "sort"))
@@ -74,9 +74,9 @@ fn design(is_broken: Bool) -> Text {
   json.object().put("gates", gates).finish()
 }
 
-fn wait_for(client: web.Client, phase: Str) {
+pub fn wait_for(client: web.Client, phase: Str, number: Int = 1) {
   for _ in 0..600 {
-    if client.get_json<Week>("/weeks/1").phase == phase { return }
+    if client.get_json<Week>("/weeks/{number}").phase == phase { return }
     _ = tasks.sleep(100ms)
   }
 

@@ -1,0 +1,4 @@
+// A term for a small club. slow/full_term.stet plays the same term with the largest.
+import ./support/term
+
+fn main() { term.play(children: 5) }
