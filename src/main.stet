@@ -18,7 +18,10 @@
 // - One child fills the store. The limits on gates and defeats, and `access.player`.
 // - A request removes a leader, or changes another's password. Routes have only `members.as_staff`,
 //   which the library refuses for a peer, and the claims on `add_routes` keep them to it.
-// - A week is in two terms. The unique index of `State.terms`.
+// - A week is in two terms. The unique index of `State.terms`, and a proof in `State.rules`.
+// - A term gives a child less than their best weeks would. The claims in standing.stet.
+// - A child's weekly ladders don't add up to their all-time points. Both are totals of the same
+//   saved rows, which the store's indexes keep, and main.tests compares them.
 // - A term's weeks or ladder change after it has ended. Its ladder is saved with ids and no names,
 //   and `State.rules` keeps that row and the term as they are.
 

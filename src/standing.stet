@@ -9,15 +9,59 @@ pub data Standing { place: Int = 1, child: Text, score: Score, counted_weeks: Li
 
 pub data WeekScore { week: Int, score: Score }
 
+spec fn are_rising(weeks: [WeekScore]) -> Bool {
+  every j in 0..weeks.size {
+    every i in 0..j { weeks[i].week < weeks[j].week }
+  }
+}
+
+spec fn total_of(weeks: [WeekScore]) -> Int { weeks.sum(it => it.score.points()) }
+
+spec fn chosen(weeks: [WeekScore], numbers: [Int]) -> [WeekScore] {
+  weeks.filter(it => numbers.has(it.week))
+}
+
+// If the highest weeks come first, no choice adds up to more than as many from the front.
+proof fn front_is_highest(ranked: [WeekScore], numbers: [Int]) {
+  require every j in 0..ranked.size {
+    every i in 0..j { ranked[i].score.points() >= ranked[j].score.points() }
+  }
+
+  claim total_of(chosen(ranked, numbers)) <= total_of(ranked[..chosen(ranked, numbers).size])
+
+  if ranked.size > 0 { front_is_highest(ranked[..ranked.size - 1], numbers) }
+}
+
 // Returns the `best` highest-scoring weeks, in rising order, without any that scored nothing. Of
 // equal weeks the earlier counts.
 fn best_weeks(weeks: [WeekScore], best: Size) -> List<WeekScore> {
+  claim result.size <= best
+  claim every it in result { weeks.has(it) and it.score.points() > 0 }
+  claim if are_rising(weeks) { are_rising(result) }
+
+  // No other choice of weeks would give the child more.
+  claim every numbers: List<Int> {
+    if chosen(weeks, numbers).size <= best { total_of(chosen(weeks, numbers)) <= total_of(result) }
+  }
+
   ranked = weeks.sorted_by(it => (-it.score.points(), it.week))
-  ranked.first_items(best).filter(it => it.score.points() > 0).sorted_by(it => it.week)
+  front = ranked.first_items(best)
+  prove every numbers: List<Int> {
+    if chosen(weeks, numbers).size <= best { total_of(chosen(weeks, numbers)) <= total_of(front) }
+  } by {
+    front_is_highest(ranked, numbers)
+    permutation_filter(ranked, weeks, it => numbers.has(it.week))
+    permutation_sum(chosen(ranked, numbers), chosen(weeks, numbers), it => it.score.points())
+  }
+
+  front.filter(it => it.score.points() > 0).sorted_by(it => it.week)
 }
 
 // A child's row of a term's ladder, before it's placed.
 pub fn over_weeks(child: Str, weeks: [WeekScore], best: Size) -> Standing {
+  claim result.child == child and result.score.points() == total_of(best_weeks(weeks, best))
+  claim result.counted_weeks == best_weeks(weeks, best).map(it => it.week)
+
   counted = best_weeks(weeks, best)
   score = Score {
     from_attacks: counted.sum(it => it.score.from_attacks),

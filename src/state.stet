@@ -80,6 +80,10 @@ pub data TermIndexes { week: store.Index<Int> }
 
 pub TermIndexes is store.Indexes<Int, Term> {
   fn add_keys(edit self, _number: Int, term: Term) {
+    claim every week: Int {
+      @week.has(week) == ((old @week).has(week) or term.has_week(week))
+    }
+
     for week in term.first_week..=term.last_week { @week.add_unique(week) }
   }
 }
@@ -119,7 +123,15 @@ pub fn State.verdicts_in(self, number: Int) -> List<Verdict> {
 }
 
 // The number of the term that this week is in.
-pub fn State.term_of(self, week: Int) -> Int? { @terms.find(it => it.week, week)?.0 }
+pub fn State.term_of(self, week: Int) -> Int? {
+  claim every number: Int { (result == number) == @is_in_term(week, number) }
+
+  @terms.find(it => it.week, week)?.0
+}
+
+pub spec fn State.is_in_term(self, week: Int, number: Int) -> Bool {
+  @terms.row(number) is some(term) and term.has_week(week)
+}
 
 pub fn State.score_in(self, week: Int, child: Str) -> Score {
   Score {
@@ -144,6 +156,18 @@ pub spec fn State.has_true_results(self) -> Bool {
     }
   }
 }
+
+spec fn State.has_separate_terms(self) -> Bool {
+  every a: Int {
+    every b: Int {
+      if a != b and @terms.row(a) is some(one) and @terms.row(b) is some(other) {
+        one.last_week < other.first_week or other.last_week < one.first_week
+      }
+    }
+  }
+}
+
+pub proof fn new_state_has_separate_terms() { claim State {}.has_separate_terms() }
 
 pub proof fn new_state_has_true_results() { claim State {}.has_true_results() }
 
@@ -381,7 +405,10 @@ pub State is saved_state.Stored {
     proved require kept_ended_in_time
 
     stays_ended = final_ladders.all_old_rows(before.final_ladders, _ => false)
-      and terms.all_changes(before.terms, (number, _, _) => not final_ladders.has(number))
+      and terms.all_changes(before.terms, (number, old_term, _) => {
+        old_term is none or not final_ladders.has(number)
+      })
+
     kept_stays_ended = tx.keeps_rule("an ended term and its ladder never change", stays_ended)
     proved require kept_stays_ended
 
@@ -389,6 +416,9 @@ pub State is saved_state.Stored {
     // would take half of that if it were done twice.
     if not tx.skips_proof {
       proved require if before.has_true_results() { after.has_true_results() }
+
+      // At run time, it's the unique index that sees to this.
+      proved require if before.has_separate_terms() { after.has_separate_terms() }
     }
   }
 }

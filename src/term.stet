@@ -18,6 +18,10 @@ pub data Term { name: TermName, first_week: FirstWeek, last_week: Int, best: Int
 
 pub Term is Json
 
+pub spec fn Term.has_week(self, week: Int) -> Bool { @first_week <= week <= @last_week }
+
 pub fn Term.weeks(self) -> List<Int> {
+  claim result == range_list(@first_week, @last_week + 1)
+
   List.filled_by(@last_week - @first_week + 1, i => @first_week + i)
 }

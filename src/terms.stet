@@ -68,6 +68,14 @@ fn show(_: SignedIn<Text>, number: Int) -> TermResponse {
 
 // Fails if one of the term's weeks is in a term with another number.
 fn check_has_own_weeks(state: State, number: Int, term: Term) {
+  claim if succeeds {
+    every other: Int {
+      if other != number and state.terms.row(other) is some(taken) {
+        term.last_week < taken.first_week or taken.last_week < term.first_week
+      }
+    }
+  }
+
   for week in term.first_week..=term.last_week {
     if state.term_of(week) is some(other) and other != number {
       fail error.conflict("week {week} is already in term {other}", code: "overlaps")
@@ -105,6 +113,18 @@ fn change(leader: Staff<Text>, request: Request, number: Int, term: Term) -> Res
 
 // Saves the term's ladder as it stands.
 fn fix_ladder(edit state: State, club: Members, number: Int) {
+  claim succeeds
+    == ((old state).terms.row(number) is some(term)
+      and (old state).final_ladders.row(number) is none
+      and every week in term.first_week..=term.last_week {
+        (old state).weeks.row(week)?.phase == :judged
+      })
+
+  claim if succeeds {
+    (old state).terms.row(number) is some(term)
+      and state.final_ladders.row(number) == ladder.term_standings(old state, club, term)
+  }
+
   term = unended(state, number)
   for week in term.first_week..=term.last_week {
     if state.weeks.get(week)?.phase != :judged {
