@@ -3,7 +3,8 @@
 An HTTP service for a coding club. Each week a leader sets a job for two to ten marble tracks.
 Children build machines from compare-and-swap gates, and once building closes they earn points by
 finding marble orders that defeat one another's. On the weekend the service tests every pattern of
-light and heavy marbles, and ranks the sound machines by size and depth.
+light and heavy marbles, and ranks the sound machines by size and depth. There's a ladder for each
+week, for each term and for all time.
 
 ## Running it
     stet build
@@ -48,6 +49,36 @@ This needs curl, sed and GNU date.
     sleep 20
     call $ann GET /weeks/1/results
     call $ann GET /ladder
+
+## A term
+A term is a run of 1 to 52 week numbers with a ladder of its own, which has only their points. These
+steps carry on from the week above.
+
+1. Set the term. Its weeks may be past or not set yet, but can't be in another term. So that a child
+   can miss a week, only their `best` highest-scoring weeks count. Leave that out to count them all.
+
+       call $lee POST /terms '{"name": "Autumn", "first_week": 1, "last_week": 12, "best": 10}'
+
+2. Set each week as usual. Its own ladder shows who won it, and the term's shows who's ahead, with
+   each child's `counted_weeks`. Of two equal weeks, the earlier counts.
+
+       call $ann GET /weeks/1/ladder
+       call $ann GET /terms/1/ladder
+
+3. A term can only end once each of its weeks has been judged. To finish early, shorten it first.
+   This replaces all four fields, and `best` can't be more than the weeks that are left in it.
+
+       call $lee PUT /terms/1 '{"name": "Autumn", "first_week": 1, "last_week": 1}'
+
+4. End it, and give prizes to its `winners`, who are those in first place with more than 0 points.
+   This can't be undone, and a term can't be deleted.
+
+       call $lee POST /terms/1/end
+
+Its ladder is then fixed. A child who joins later isn't on it, and one who's removed later keeps
+their row and place, with a null name. A child who's removed *before* the end isn't on it at all, so
+end the term before you remove those who are leaving. Once a term has been set, a release from
+before terms won't open the data.
 
 ## The game
 Tracks are numbered from 1 on the left. The gate `[1,3]` swaps the marbles on tracks 1 and 3 if the
@@ -125,6 +156,9 @@ Of the stored data, whichever route or job changes it:
 - Once building has closed, all that can change in a week's plan is `judging_at`. Only a leader can
   move it, and only to a time that's still to come. A deadline that has come by the server's clock
   never moves, and a week never goes back a phase, so no move reopens building or attacks.
+- Only a leader sets, changes or ends a term. None is ever removed, and no week is in two.
+- A term ends only once each of its weeks is judged. After that, neither it nor its saved ladder ever
+  changes. Names aren't saved with that ladder, and looking them up is only tested.
 
 All of that is also checked at every change, except that a sound machine is sound, which would take
 a second judging. It's checked too that no new defeat takes a child's points from one machine past 19.
@@ -145,8 +179,13 @@ Of the replies:
 - Until building closes, a stored machine can be read only for its builder or a leader.
 - Until the judging, a child's list of defeats has only marbles that they sent. The answer to an
   attack, even a refusal, never depends on another child's defeats.
-- Given each child's total, the ladder keeps them all, in order, and only those with more points are
+- Given each child's total, a ladder keeps them all, in order, and only those with more points are
   placed above a child.
+- Given a child's score in each week of a term, their points are the total of their `counted_weeks`.
+  Those are at most `best` different weeks, in rising order and none worth 0, and no other choice of
+  as many adds up to more. Gathering those scores is only tested.
+- A leader is refused the ending of a term just when it's unknown, has ended or has a week that isn't
+  judged.
 
 These stop at the value that a handler returns, before it's written as JSON. They trust each handler
 to pass the real caller and to return that value, and say nothing of how long a reply takes. All the
@@ -159,8 +198,11 @@ proofs trust the library's store and sign-in, and leave out a call that panics, 
   `next`. These tests run the server with and without the secret, and compare what others are sent.
 - That a child's list of defeats is as quick however many are hidden from them.
 - That data saved under the old limit of 100 defeats still opens, with all of its points.
-- That the pages of weeks and of defeats have each row once.
-- The ladder's totals, writing replies as JSON, the date of the weekend, and who may manage accounts.
+- That the pages of weeks, terms and defeats have each row once.
+- That a child's weekly ladders add up to their all-time points, even those that an older release
+  saved, and that the earlier of two equal weeks counts.
+- A term's `winners`, and that its ladder stays as it stood at the end, but for a removed child's name.
+- The ladders' totals, writing replies as JSON, the date of the weekend, and who may manage accounts.
 - That a leader's new password or removal ends their sessions, and that no request removes a leader
   or changes another's password.
 - That removing a child does withdraw their machines from the open weeks, whenever the server stops.
@@ -169,3 +211,5 @@ proofs trust the library's store and sign-in, and leave out a call that panics, 
 
 test/one_week.stet plays a week on the built server, and slow/full_club.stet does that with 499
 children. Judging 499 of the largest machines takes from a quarter to a half of a second.
+test/one_term.stet and slow/full_term.stet do the same for a term of 52 weeks. With 499 children and
+over 100,000 defeats, a week's ladder takes about 3 ms, and a term's ladder or its ending about 40.
