@@ -1,7 +1,11 @@
 # Notes
 
 ## Open questions
-None.
+- Should a child see a classmate's order as a machine's `example` before the judging? The ticket
+  that added `example` picks it from all of the machine's defeats, in any phase. That clashes with
+  rule 10, and a child could copy the order for 10 points. The rule is kept: until the judging, a
+  child's `example` is the lightest of their own defeats, or null. Leaders always get the lightest of
+  everyone's, and so do children after the judging. None of the ticket's cases is affected.
 
 ## Rules that must always hold
 1. A machine is called sound only if it passes every light-and-heavy pattern, so nobody can defeat a
@@ -27,6 +31,8 @@ None.
 16. A term gives each child the highest total that any `best` of its weeks could.
 17. Once a term has ended, nothing changes its weeks, rows, points or places, except that a removed
     child's name is erased.
+18. `my_defeats` and `my_points` agree with the caller's own rows in that machine's list of defeats.
+19. An `example` was really sent against that machine in that week, and replaying it shows a mistake.
 
 ## Other rules
 - One server is one club, of up to 500 members counting its leaders. Enrolling another gets 507.
@@ -50,6 +56,9 @@ None.
   attack that's sent again after a lost reply is a `repeat`, and has scored once.
 - An attack's points are on every ladder at once, so others can tell when a child has scored, and in
   which week.
+- A machine's `example` is the defeat that's lightest on track 1, then on track 2 and so on, of those
+  in the caller's list of its defeats. So a removed child's counts, and a repeat never does, even with
+  lighter weights. Nor does the order that the judging gives.
 - Leaders see every machine and defeat at any time, and can't build or attack.
 - A leader can change a week's deadlines until building closes, and its job while it has no machines.
   A week can't be deleted. Weeks may overlap. `judging_at` may be on any day, even a weekday.
