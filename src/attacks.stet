@@ -226,11 +226,22 @@ fn page_of_defeats(
 
   page = rows.page(cursor.from, page_size, (_, stored) => stored)
   defeats = page.items.map(stored => {
-    // The time that it took to skip hidden rows would tell how many there are.
-    Defeat { marbles, points: earned } = access.read_defeat(viewer, week, stored)
-      else panic("the viewer may see each row that's walked")
+    Defeat { marbles, points: earned } = read_walked(viewer, week, stored)
     DefeatResponse { attacker: club.get(stored.owner)?.name, marbles, points: earned }
   })
 
   DefeatsResponse { defeats, next: page.next }
+}
+
+pub data Tally { defeats: Int, points: Int }
+
+// The viewer's own defeats of one machine, and what they earned.
+pub fn own_tally(state: State, viewer: Viewer, week: Week, number: Int, builder: Str) -> Tally {
+  rows = state.defeats.all().under((number, builder, viewer.id)).values()
+  Tally { defeats: rows.size, points: rows.sum(stored => read_walked(viewer, week, stored).points) }
+}
+
+// The time that it took to skip hidden rows would tell how many there are, so no walk has any.
+fn read_walked(viewer: Viewer, week: Week, stored: Private<Defeat>) -> Defeat {
+  access.read_defeat(viewer, week, stored) else panic("the viewer may see each row that's walked")
 }

@@ -6,6 +6,7 @@ import server/private_rows { Private }
 import server/verbs { Verbs }
 import ./access
 import ./accounts
+import ./attacks
 import ./job { Job }
 import ./machine { Gate }
 import ./state { database, Machine }
@@ -71,19 +72,26 @@ fn withdraw(caller: SignedIn<Text>, request: Request, number: Int) -> Response {
   })
 }
 
-data Listing is Json { builder: Text, size: Int, depth: Int }
+data Listing is Json { builder: Text, size: Int, depth: Int, my_defeats: Int, my_points: Int }
 data MachinesResponse is Json { machines: List<Listing> }
 
-// Lists the machines that the caller may see.
+// Lists the machines that the caller may see, and how each has fared.
 fn list(caller: SignedIn<Text>, request: Request, number: Int) -> MachinesResponse {
   children = accounts.children(database.members())
   database.read(request, state => {
-    _ = error.found(state.weeks.get(number))
+    week = error.found(state.weeks.get(number))
     viewer = access.viewer_for(caller)
     MachinesResponse {
       machines: children.filter_map(child => {
         Machine { gates } = try access.read_machine(state, viewer, number, child.id)
-        Listing { builder: child.name, size: gates.size, depth: machine.depth(gates) }
+        mine = attacks.own_tally(state, viewer, week, number, child.id)
+        Listing {
+          builder: child.name,
+          size: gates.size,
+          depth: machine.depth(gates),
+          my_defeats: mine.defeats,
+          my_points: mine.points,
+        }
       }),
     }
   })

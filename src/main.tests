@@ -554,7 +554,7 @@ test "a machine is hidden from other children until building closes, and is then
     (lee, ann, bo) = start_week()
     expect ann.get("/weeks/1/machines/ann").body == `{"size":2,"depth":2,"gates":[[1,2],[2,3]]}`
     expect ann.get("/weeks/1/machines").body
-      == `{"machines":[{"builder":"ann","size":2,"depth":2}]}`
+      == `{"machines":[{"builder":"ann","size":2,"depth":2,"my_defeats":0,"my_points":0}]}`
     expect ann.get("/weeks/1/machines/bo").text_at("error") == "hidden"
     expect lee.get("/weeks/1/machines").int_at("machines.size") == 2
     expect lee.put("/weeks/1/my-machine", sound).status() == 403
@@ -1059,6 +1059,66 @@ test "a child's weekly ladders add up to their all-time points" {
     }
 
     expect totals.values() == List.filled(12, 0)
+  })
+}
+
+// ## How each machine has fared
+
+// Each entry of the week's list of machines, without its size and depth.
+fn machines_of(client: TestClient, week: Int = 1) -> List<Text> {
+  json.parse(client.get("/weeks/{week}/machines").body).at("machines").items().map(entry => {
+    "{entry.at("builder").text()} {entry.at("my_defeats").int()} {entry.at("my_points").int()}"
+  })
+}
+
+test "the list of machines shows how each has fared, from building until after the judging" {
+  with_server(() => {
+    lee = log_in("lee")
+    (ann, bo, cy) = (enroll(lee, "ann"), enroll(lee, "bo"), enroll(lee, "cy"))
+    set_week(lee)
+    for (child, design) in [(ann, no_gates), (bo, sound), (cy, broken)] {
+      hand_in(child, 1, design)
+    }
+
+    expect machines_of(ann) == ["ann 0 0"]
+    expect machines_of(lee) == ["ann 0 0", "bo 0 0", "cy 0 0"]
+
+    an_hour_on(lee, 1, "attacking")
+    beat(bo, 1, "ann", [30, 20, 10])
+    beat(bo, 1, "ann", [9, 10, 8])
+    expect scored(attack(bo, "ann", [3, 2, 1])) == "repeat 0"
+    expect scored(attack(bo, "ann", [1, 2, 3])) == "survived 0"
+    expect machines_of(bo) == ["ann 2 11", "bo 0 0", "cy 0 0"]
+
+    beat(cy, 1, "ann", [9, 2, 5])
+    beat(ann, 1, "cy", [2, 3, 1])
+    expect machines_of(lee) == ["ann 0 0", "bo 0 0", "cy 0 0"]
+
+    an_hour_on(lee, 1, "judged")
+    kill()
+    start([])
+    expect machines_of(bo) == ["ann 2 11", "bo 0 0", "cy 0 0"]
+    expect machines_of(ann) == ["ann 0 0", "bo 0 0", "cy 1 10"]
+
+    expect lee.delete("/children/cy").status() == 204
+    expect machines_of(enroll(lee, "cy")) == ["ann 0 0", "bo 0 0"]
+
+    set_week(lee)
+    hand_in(ann, 2, no_gates)
+    an_hour_on(lee, 2, "attacking")
+    an_hour_on(lee, 2, "judged")
+    expect bo.get("/weeks/2/results").text_at("unsound.0.builder") == "ann"
+    expect machines_of(bo, week: 2) == ["ann 0 0"]
+    expect bo.get("/weeks/9/machines").status() == 404
+  })
+}
+
+test "the list of machines counts the defeats that an older release saved, in full" {
+  with_old_data(() => {
+    (_, ann, bo, cy, _) = resume_old_week()
+    expect machines_of(bo) == ["ann 15 24", "bo 0 0"]
+    expect machines_of(cy) == ["ann 100 109", "bo 0 0"]
+    expect machines_of(ann) == ["ann 0 0", "bo 99 108"]
   })
 }
 
