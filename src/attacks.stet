@@ -5,6 +5,7 @@ import server/http { Request, Response, SignedIn }
 import server/members { Members }
 import server/private_rows { Private }
 import server/saved_state { Tx }
+import server/store
 import server/verbs { Verbs }
 import ./access { Viewer }
 import ./accounts
@@ -218,12 +219,7 @@ fn page_of_defeats(
 
   week = error.found(state.weeks.get(number))
   _ = access.machine(state, viewer, number, builder_id)
-  rows = if viewer.sees_all_defeats(week) {
-    state.defeats.all().under((number, builder_id))
-  } else {
-    state.defeats.all().under((number, builder_id, viewer.id))
-  }
-
+  rows = visible_defeats(state, viewer, week, number, builder_id)
   page = rows.page(cursor.from, page_size, (_, stored) => stored)
   defeats = page.items.map(stored => {
     Defeat { marbles, points: earned } = read_walked(viewer, week, stored)
@@ -239,6 +235,27 @@ pub data Tally { defeats: Int, points: Int }
 pub fn own_tally(state: State, viewer: Viewer, week: Week, number: Int, builder: Str) -> Tally {
   rows = state.defeats.all().under((number, builder, viewer.id)).values()
   Tally { defeats: rows.size, points: rows.sum(stored => read_walked(viewer, week, stored).points) }
+}
+
+// Of the defeats of one machine that the viewer may see, returns the one that's lightest on track
+// 1, then on track 2, and so on.
+pub fn example(state: State, viewer: Viewer, week: Week, number: Int, builder: Str) -> List<Int>? {
+  rows = visible_defeats(state, viewer, week, number, builder).values()
+  rows.map(stored => read_walked(viewer, week, stored).marbles).min()
+}
+
+fn visible_defeats(
+  state: State,
+  viewer: Viewer,
+  week: Week,
+  number: Int,
+  builder: Str,
+) -> store.Iter<DefeatKey, Private<Defeat>> {
+  if viewer.sees_all_defeats(week) {
+    state.defeats.all().under((number, builder))
+  } else {
+    state.defeats.all().under((number, builder, viewer.id))
+  }
 }
 
 // The time that it took to skip hidden rows would tell how many there are, so no walk has any.

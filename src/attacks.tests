@@ -24,7 +24,7 @@ test "a child can defeat one machine ten ways, and a repeat is still told apart 
 }
 
 // A test's CPU time is a count of calls and loop passes, so it's the same on every machine.
-test "other children's hidden defeats don't slow a child's list down" {
+test "other children's hidden defeats don't slow a child's lists down" {
   schedule = Schedule { closes_at: Moment.epoch(), judging_at: Moment.epoch() + 1h }
   var state = State {}
   state.weeks.put(1, Week { job: Job { tracks: 2, goal: :sort }, schedule, phase: :attacking })
@@ -40,4 +40,12 @@ test "other children's hidden defeats don't slow a child's list down" {
   })
 
   expect shown == 1
+
+  week = state.weeks.get(1) else panic("the week was put")
+  fared = tasks.isolated(limits: tasks.Limits { cpu: :total(1ms) }, () => {
+    viewer = fake_child("child0")
+    (own_tally(state, viewer, week, 1, "ann").points, example(state, viewer, week, 1, "ann"))
+  })
+
+  expect fared == (10, some([2, 1]))
 }

@@ -72,7 +72,16 @@ fn withdraw(caller: SignedIn<Text>, request: Request, number: Int) -> Response {
   })
 }
 
-data Listing is Json { builder: Text, size: Int, depth: Int, my_defeats: Int, my_points: Int }
+data Listing {
+  builder: Text,
+  size: Int,
+  depth: Int,
+  my_defeats: Int,
+  my_points: Int,
+  example: List<Int>?,
+}
+
+Listing is Json { writes_null = true }
 data MachinesResponse is Json { machines: List<Listing> }
 
 // Lists the machines that the caller may see, and how each has fared.
@@ -91,6 +100,7 @@ fn list(caller: SignedIn<Text>, request: Request, number: Int) -> MachinesRespon
           depth: machine.depth(gates),
           my_defeats: mine.defeats,
           my_points: mine.points,
+          example: attacks.example(state, viewer, week, number, child.id),
         }
       }),
     }

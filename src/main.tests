@@ -554,7 +554,7 @@ test "a machine is hidden from other children until building closes, and is then
     (lee, ann, bo) = start_week()
     expect ann.get("/weeks/1/machines/ann").body == `{"size":2,"depth":2,"gates":[[1,2],[2,3]]}`
     expect ann.get("/weeks/1/machines").body
-      == `{"machines":[{"builder":"ann","size":2,"depth":2,"my_defeats":0,"my_points":0}]}`
+      == `{"machines":[{"builder":"ann","size":2,"depth":2,"my_defeats":0,"my_points":0,"example":null}]}`
     expect ann.get("/weeks/1/machines/bo").text_at("error") == "hidden"
     expect lee.get("/weeks/1/machines").int_at("machines.size") == 2
     expect lee.put("/weeks/1/my-machine", sound).status() == 403
@@ -1067,7 +1067,8 @@ test "a child's weekly ladders add up to their all-time points" {
 // Each entry of the week's list of machines, without its size and depth.
 fn machines_of(client: TestClient, week: Int = 1) -> List<Text> {
   json.parse(client.get("/weeks/{week}/machines").body).at("machines").items().map(entry => {
-    "{entry.at("builder").text()} {entry.at("my_defeats").int()} {entry.at("my_points").int()}"
+    (defeats, points) = (entry.at("my_defeats").int(), entry.at("my_points").int())
+    "{entry.at("builder").text()} {defeats} {points} {entry.at("example").json()}"
   })
 }
 
@@ -1080,35 +1081,41 @@ test "the list of machines shows how each has fared, from building until after t
       hand_in(child, 1, design)
     }
 
-    expect machines_of(ann) == ["ann 0 0"]
-    expect machines_of(lee) == ["ann 0 0", "bo 0 0", "cy 0 0"]
+    expect machines_of(ann) == ["ann 0 0 null"]
+    expect machines_of(lee) == ["ann 0 0 null", "bo 0 0 null", "cy 0 0 null"]
 
     an_hour_on(lee, 1, "attacking")
     beat(bo, 1, "ann", [30, 20, 10])
     beat(bo, 1, "ann", [9, 10, 8])
     expect scored(attack(bo, "ann", [3, 2, 1])) == "repeat 0"
     expect scored(attack(bo, "ann", [1, 2, 3])) == "survived 0"
-    expect machines_of(bo) == ["ann 2 11", "bo 0 0", "cy 0 0"]
+    expect machines_of(bo) == ["ann 2 11 [9,10,8]", "bo 0 0 null", "cy 0 0 null"]
 
     beat(cy, 1, "ann", [9, 2, 5])
     beat(ann, 1, "cy", [2, 3, 1])
-    expect machines_of(lee) == ["ann 0 0", "bo 0 0", "cy 0 0"]
+    expect machines_of(lee) == ["ann 0 0 [9,2,5]", "bo 0 0 null", "cy 0 0 [2,3,1]"]
+    replay = lee.post("/weeks/1/machines/cy/replay", order([2, 3, 1]))
+    expect replay.json_at("end") == "[2,1,3]" and replay.json_at("mistake") != "null"
+
+    // Until the judging, a child's example can only be an order of their own.
+    expect machines_of(bo) == ["ann 2 11 [9,10,8]", "bo 0 0 null", "cy 0 0 null"]
+    expect machines_of(ann) == ["ann 0 0 null", "bo 0 0 null", "cy 1 10 [2,3,1]"]
 
     an_hour_on(lee, 1, "judged")
     kill()
     start([])
-    expect machines_of(bo) == ["ann 2 11", "bo 0 0", "cy 0 0"]
-    expect machines_of(ann) == ["ann 0 0", "bo 0 0", "cy 1 10"]
+    expect machines_of(bo) == ["ann 2 11 [9,2,5]", "bo 0 0 null", "cy 0 0 [2,3,1]"]
+    expect machines_of(ann) == ["ann 0 0 [9,2,5]", "bo 0 0 null", "cy 1 10 [2,3,1]"]
 
     expect lee.delete("/children/cy").status() == 204
-    expect machines_of(enroll(lee, "cy")) == ["ann 0 0", "bo 0 0"]
+    expect machines_of(enroll(lee, "cy")) == ["ann 0 0 [9,2,5]", "bo 0 0 null"]
 
     set_week(lee)
     hand_in(ann, 2, no_gates)
     an_hour_on(lee, 2, "attacking")
     an_hour_on(lee, 2, "judged")
     expect bo.get("/weeks/2/results").text_at("unsound.0.builder") == "ann"
-    expect machines_of(bo, week: 2) == ["ann 0 0"]
+    expect machines_of(bo, week: 2) == ["ann 0 0 null"]
     expect bo.get("/weeks/9/machines").status() == 404
   })
 }
@@ -1116,9 +1123,68 @@ test "the list of machines shows how each has fared, from building until after t
 test "the list of machines counts the defeats that an older release saved, in full" {
   with_old_data(() => {
     (_, ann, bo, cy, _) = resume_old_week()
-    expect machines_of(bo) == ["ann 15 24", "bo 0 0"]
-    expect machines_of(cy) == ["ann 100 109", "bo 0 0"]
-    expect machines_of(ann) == ["ann 0 0", "bo 99 108"]
+    expect machines_of(bo) == ["ann 15 24 [1,2,4,3,5]", "bo 0 0 null"]
+    expect machines_of(cy) == ["ann 100 109 [1,2,3,5,4]", "bo 0 0 null"]
+    expect machines_of(ann) == ["ann 0 0 null", "bo 99 108 [1,2,3,5,4]"]
+  })
+}
+
+// A plain model of `machines_of` for one machine of week 1, from the caller's list of its defeats.
+fn entry_from_defeats(client: TestClient, name: Str, builder: Str) -> Text {
+  var defeats = 0, points = 0, orders = List<List<Int>>()
+  for page in pages_of(client, "/weeks/1/machines/{builder}/defeats") {
+    for row in json.parse(page.body).at("defeats").items() {
+      orders.push(row.at("marbles").decode<List<Int>>())
+      if row.at("attacker").opt_text() == name {
+        defeats += 1
+        points += row.at("points").int()
+      }
+    }
+  }
+
+  for track in reverse 0..5 { orders.sort_by(marbles => marbles[track]) }
+  lightest = orders.first() else return "{builder} {defeats} {points} null"
+  replay = client.post("/weeks/1/machines/{builder}/replay", order(lightest))
+  expect replay.json_at("mistake") != "null"
+  "{builder} {defeats} {points} {json.encode(lightest)}"
+}
+
+test "each caller's list of machines agrees with their lists of defeats" {
+  is_judged = each(false, true)
+  with_old_data(() => {
+    (lee, ann, bo, cy, di) = resume_old_week()
+    ed = enroll(lee, "ed")
+    beat(ed, 1, "ann", [0, 0, 0, Int.max_value(), 0])
+    beat(ed, 1, "bo", [0, 0, 0, 1, 0])
+    expect lee.delete("/children/ed").status() == 204
+    for marbles in [[0, 0, 0, 100, 7], [0, 0, 0, 20, 0]] { beat(di, 1, "ann", marbles) }
+    defeat_many(cy, "bo", 10)
+    expect attack(cy, "bo", [0, 0, 0, 1, 0]).text_at("error") == "enough"
+    if is_judged { skip_to("judged", day * 6, lee) }
+
+    callers = [("lee", lee), ("ann", ann), ("bo", bo), ("cy", cy), ("di", di)]
+    for (name, client) in callers[..] + [("ed", enroll(lee, "ed"))] {
+      expect machines_of(client) == ["ann", "bo"].map(it => entry_from_defeats(client, name, it))
+    }
+  })
+}
+
+test "a list that's read during attacks has all of each defeat or none of it" {
+  with_server(() => {
+    (lee, _, bo) = start_week()
+    cy = enroll(lee, "cy")
+    close_building(bo)
+    (_, _, during) = simulate(
+      only: [],
+      () => tasks.all(
+        () => beat(bo, 1, "ann", [3, 2, 1]),
+        () => beat(cy, 1, "ann", [2, 3, 1]),
+        () => machines_of(bo)[0],
+      ),
+    )
+
+    expect during == "ann 0 0 null" or during == "ann 1 10 [3,2,1]"
+    expect machines_of(bo)[0] == "ann 1 10 [3,2,1]" and machines_of(lee)[0] == "ann 0 0 [2,3,1]"
   })
 }
 
