@@ -65,7 +65,7 @@ pub fn plan(building: Duration, attacking: Duration) -> Text {
 }
 
 // A bubble sort that goes on long after it's done. The broken one never touches the last track.
-fn design(is_broken: Bool) -> Text {
+pub fn design(is_broken: Bool) -> Text {
   gates = List.filled_by(max_gates, i => {
     left = 1 + i % if is_broken { 8 } else { 9 }
     (left, left + 1)

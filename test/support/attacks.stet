@@ -1,0 +1,90 @@
+// Plays a week of heavy attacks on the built server, and times its list of machines. Every machine
+// is as large as is allowed, and each child defeats the next `rivals` of them ten ways. Its
+// settings are those of week.stet.
+import exec
+import json { Json }
+import tasks
+import web
+import ./week { credentials, design, log_in, plan, put, start, wait_for }
+
+data Listing { my_defeats: Int, my_points: Int, example: List<Int>? }
+data Machines is Json { machines: List<Listing> }
+
+// The machines never touch the last track, so each of these defeats them. The ways from 0 to 9
+// are different attacks, and each is lighter than the one before.
+fn marbles_for(child: Int, way: Int) -> List<Int> {
+  List.filled_by(10, track => {
+    if track == 0 { return 1000 - child }
+    if way == 9 and track == 1 { return 0 }
+    if track == 9 or track <= way { 1 } else { 2 }
+  })
+}
+
+fn timed_list(client: web.Client, label: Str) -> List<Listing> {
+  began = Clock.monotonic()
+  machines = client.get_json<Machines>("/weeks/1/machines").machines
+  took = Clock.monotonic() - began
+  Console.print("{label}: {took}")
+  if took >= 1s { panic("the list took over a second") }
+  machines
+}
+
+pub fn play(children: Int, rivals: Int) {
+  var server = start()
+  lee = log_in("lee")
+  _ = lee.post("/weeks", :json(plan(1h, 1h)))
+  clients = List.filled_by(children, i => {
+    _ = lee.post("/children", :json(credentials("child{i}")))
+    client = log_in("child{i}")
+    put(client, "/weeks/1/my-machine", design(is_broken: true))
+    client
+  })
+
+  put(lee, "/weeks/1", plan(2s, 1h))
+  wait_for(lee, "attacking")
+  _ = tasks.map_index(children, max_tasks: 32, i => {
+    for rival in i + 1..=i + rivals {
+      path: Url = "/weeks/1/machines/child{rival % children}/attacks"
+      for way in 0..10 {
+        _ = clients[i].post(path, :json(json.object().put("marbles", marbles_for(i, way)).finish()))
+      }
+    }
+  })
+
+  // The last of a machine's attackers to have joined sent the lightest order.
+  everyones = List.filled_by(children, i => {
+    some(marbles_for(if i < rivals { children - 1 } else { i - 1 }, way: 9))
+  })
+
+  own = List.filled_by(children, i => {
+    if 1 <= i <= rivals {
+      Listing { my_defeats: 10, my_points: 19, example: marbles_for(0, way: 9) }
+    } else {
+      Listing { my_defeats: 0, my_points: 0, example: none }
+    }
+  })
+
+  if timed_list(clients[0], "a child's list") != own { panic("a child's list is wrong") }
+  if timed_list(lee, "a leader's list").map(it => it.example) != everyones {
+    panic("a leader's list is wrong")
+  }
+
+  put(lee, "/weeks/1/judging", json.object().put("judging_at", Clock.now() + 3s).finish())
+  wait_for(lee, "judged")
+  _ = exec.stop(server, :kill, 0s)
+  server = start()
+  judged = List.filled_by(children, i => Listing { ..own[i], example: everyones[i] })
+  if timed_list(clients[0], "a child's list, once judged") != judged {
+    panic("a judged list is wrong")
+  }
+
+  // At the club's meeting, everyone looks. With several hundred of these long reads waiting at
+  // once, the library turns some away with 503.
+  began = Clock.monotonic()
+  _ = tasks.map_index(children, max_tasks: 100, i => {
+    clients[i].get_json<Machines>("/weeks/1/machines").machines.size
+  })
+
+  Console.print("every child's list, 100 at a time: {Clock.monotonic() - began}")
+  if exec.stop(server, :term, 10s) is not :exited(0) { panic("the server didn't stop cleanly") }
+}
