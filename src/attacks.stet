@@ -233,6 +233,8 @@ pub data Tally { defeats: Int, points: Int }
 
 // The viewer's own defeats of one machine, and what they earned.
 pub fn own_tally(state: State, viewer: Viewer, week: Week, number: Int, builder: Str) -> Tally {
+  claim result.defeats == state.defeats.count_under((number, builder, viewer.id))
+
   rows = state.defeats.all().under((number, builder, viewer.id)).values()
   Tally { defeats: rows.size, points: rows.sum(stored => read_walked(viewer, week, stored).points) }
 }
@@ -240,8 +242,34 @@ pub fn own_tally(state: State, viewer: Viewer, week: Week, number: Int, builder:
 // Of the defeats of one machine that the viewer may see, returns the one that's lightest on track
 // 1, then on track 2, and so on.
 pub fn example(state: State, viewer: Viewer, week: Week, number: Int, builder: Str) -> List<Int>? {
+  // It was really sent against this machine in this week. Until the judging, a child sent it
+  // themselves.
+  claim if result is some(marbles) {
+    any key: DefeatKey {
+      is_shown(viewer, week, number, builder, key) and marbles_at(state, key) == marbles
+    }
+  }
+
+  // There's one if the viewer may see any defeat, and none of those is lighter.
+  claim every key: DefeatKey {
+    if is_shown(viewer, week, number, builder, key) and marbles_at(state, key) is some(other) {
+      result is some(marbles) and not other < marbles
+    }
+  }
+
   rows = visible_defeats(state, viewer, week, number, builder).values()
   rows.map(stored => read_walked(viewer, week, stored).marbles).min()
+}
+
+spec fn is_shown(viewer: Viewer, week: Week, number: Int, builder: Str, key: DefeatKey) -> Bool {
+  key.0 == number
+    and key.1 == builder
+    and (key.2 == viewer.id or viewer.is_leader or week.phase == :judged)
+}
+
+spec fn marbles_at(state: State, key: DefeatKey) -> List<Int>? {
+  stored = try state.defeats.row(key)
+  stored.read(private_rows.read_as(stored.owner))?.marbles
 }
 
 fn visible_defeats(
