@@ -45,6 +45,7 @@ This needs curl, sed and GNU date.
     sleep 22
     call $bo POST /weeks/1/machines/ann/attacks '{"marbles": [3, 2, 1]}'     # defeated: 10 points
     call $bo POST /weeks/1/machines/ann/attacks '{"marbles": [30, 20, 10]}'  # a repeat: 0 points
+    call $bo GET /weeks/1/machines                                           # how each has fared
 
     sleep 20
     call $ann GET /weeks/1/results
@@ -122,7 +123,7 @@ weeks, terms and defeats come 100 at a time: pass a reply's `next` as `?from=`.
 | `PUT /weeks/:number/judging` | leaders | `judging_at`, in the future and after `closes_at`. Works during the attacks too |
 | `GET /weeks`, `GET /weeks/:number` | members | The job, its deadlines, its `phase`, and its `term` or null |
 | `PUT /weeks/:number/my-machine`, or `DELETE` | children | `gates` |
-| `GET /weeks/:number/machines` | members | The machines that the caller may see |
+| `GET /weeks/:number/machines` | members | The machines that the caller may see, and how each has fared (below) |
 | `GET /weeks/:number/machines/:builder` | members | One machine's gates |
 | `POST /weeks/:number/machines/:builder/replay` | members | `marbles`. Shows each gate at work, and earns nothing |
 | `POST /weeks/:number/machines/:builder/attacks` | children | `marbles`. The `outcome` is `defeated`, `repeat` or `survived` |
@@ -134,6 +135,19 @@ weeks, terms and defeats come 100 at a time: pass a reply's `next` as `?from=`.
 | `GET /terms`, `GET /terms/:number` | members | Those four, whether it has `ended`, and its `winners` |
 | `POST /terms/:number/end` | leaders | Fixes the term's ladder for good, once all of its weeks are judged |
 | `GET /terms/:number/ladder` | members | Each child's points from their `best` weeks of the term, and their `counted_weeks` |
+
+Each entry in a week's list of machines has its `builder`, `size` and `depth`, and always these too:
+
+| Field | What it shows |
+|-|-|
+| `my_defeats` | How many of the caller's attacks on it have scored. It's 0 for a leader, and for the caller's own machine |
+| `my_points` | What those earned |
+| `example` | An order that has defeated it, as the weights that were sent, ready to be a replay's `marbles`. It's null if there's none |
+
+Of several defeats, `example` is the lightest on track 1, then on track 2, and so on. It doesn't say
+who sent it. Only attacks that scored count, even if their sender has since been removed. **Until the
+judging, a child's `example` comes only from their own defeats,** since they could copy a classmate's
+for points. A leader's always comes from everyone's, and so does a child's after the judging.
 
 ## What's proved
 Of the stored data, whichever route or job changes it:
@@ -179,6 +193,11 @@ Of the replies:
 - Until building closes, a stored machine can be read only for its builder or a leader.
 - Until the judging, a child's list of defeats has only marbles that they sent. The answer to an
   attack, even a refusal, never depends on another child's defeats.
+- In the list of machines, `my_defeats` is the number of the caller's saved defeats of that machine in
+  that week. Adding up `my_points` is only tested.
+- An `example` is a saved defeat of that machine in that week, and until the judging a child's is one
+  that they sent. Of the defeats that the caller may see, none is lighter, and it's null only if there
+  are none.
 - Given each child's total, a ladder keeps them all, in order, and only those with more points are
   placed above a child.
 - Given a child's score in each week of a term, their points are the total of their `counted_weeks`.
@@ -196,8 +215,10 @@ proofs trust the library's store and sign-in, and leave out a call that panics, 
   one that was moved.
 - That no other reply hints at a hidden machine or at another child's marbles, as through a page's
   `next`. These tests run the server with and without the secret, and compare what others are sent.
-- That a child's list of defeats is as quick however many are hidden from them.
+- That a child's lists of defeats and machines are as quick however many defeats are hidden from them.
 - That data saved under the old limit of 100 defeats still opens, with all of its points.
+- That `my_defeats` and `my_points` agree with the caller's list of defeats, and that replaying an
+  `example` shows a mistake, even for defeats that an older release saved.
 - That the pages of weeks, terms and defeats have each row once.
 - That a child's weekly ladders add up to their all-time points, even those that an older release
   saved, and that the earlier of two equal weeks counts.
@@ -213,3 +234,6 @@ test/one_week.stet plays a week on the built server, and slow/full_club.stet doe
 children. Judging 499 of the largest machines takes from a quarter to a half of a second.
 test/one_term.stet and slow/full_term.stet do the same for a term of 52 weeks. With 499 children and
 over 100,000 defeats, a week's ladder takes about 3 ms, and a term's ladder or its ending about 40.
+test/some_attacks.stet and slow/full_attacks.stet time the list of machines. With 499 machines and
+over 100,000 defeats in the week it takes about 16 ms, though if several hundred children ask for
+that list at the same instant, a few may get 503 and have to ask again.

@@ -10,6 +10,9 @@
 // - A child sees another's machine early. The claims in access.stet, and those below.
 // - A child learns another's marbles early. The same, and the claims in attacks.stet. Any module
 //   can read the shape in a defeat's key, so main.tests also compares every route in two worlds.
+// - The list of machines disagrees with a machine's defeats, or shows an example that isn't one.
+//   Both read the same saved rows, which `State.rules` keeps real. The claims in attacks.stet, and
+//   main.tests compares the two lists.
 // - A machine changes after building closes, or a result changes at all. `State.rules`.
 // - Building or attacks reopen, as when the judging is moved. `State.rules`.
 // - A week moves on before its deadline, or anything earns the wrong points. `State.rules`.
