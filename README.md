@@ -172,43 +172,46 @@ Of the stored data, whichever route or job changes it:
   never moves, and a week never goes back a phase, so no move reopens building or attacks.
 - Only a leader sets, changes or ends a term. None is ever removed, and no week is in two.
 - A term ends only once each of its weeks is judged. After that, neither it nor its saved ladder ever
-  changes. Names aren't saved with that ladder, and looking them up is only tested.
+  changes. That the saved ladder is the one that's shown, and with the right names, is only tested.
 
-All of that is also checked at every change, except that a sound machine is sound, which would take
-a second judging. It's checked too that no new defeat takes a child's points from one machine past 19.
-The proofs are about changes, so they say nothing of the rows that an older release saved, which may
-include up to 100 defeats of one machine by one child.
+The server also checks those rules before it saves each change, though it doesn't judge a sound
+machine a second time. One more is checked and not proved: no new defeat takes a child past 19 points
+from one machine. The proofs are about changes, so they say nothing of what an older release saved,
+which may include up to 100 defeats of one machine by one child.
 
 Of the accounts:
-- No route or job uses the library's permission to manage any member, or its ways for a member to
-  remove themselves. That a leader's own permission covers only children is up to the library.
+- No request removes a leader or changes another leader's password. Only part of that is proved: no
+  route lets a member remove themselves, or overrides the account library's check of who may manage
+  whom. That this check keeps a leader to children's accounts is only tested.
 
-Of the replies:
+Of working out the replies:
 - A week's results are shown just when it's judged. They have each saved result once, with its
   builder's name, and the sound ones go by rank.
 - Every row of a replay has exactly the marbles that went in, where the gates so far have put them.
   It says truly which gates swapped, and shows a mistake just when the order defeats the machine.
-- Given the machine and its job, an attack's `outcome` is true, and its `points` are those that were
-  saved.
+- An attack's `outcome` is true, and its `points` are those that were saved.
 - Until building closes, a stored machine can be read only for its builder or a leader.
 - Until the judging, a child's list of defeats has only marbles that they sent. The answer to an
   attack, even a refusal, never depends on another child's defeats.
 - In the list of machines, `my_defeats` is the number of the caller's saved defeats of that machine in
   that week. Adding up `my_points` is only tested.
-- An `example` is a saved defeat of that machine in that week, and until the judging a child's is one
-  that they sent. Of the defeats that the caller may see, none is lighter, and it's null only if there
-  are none.
+- A machine's `example` is the lightest of its saved defeats that the caller may see, and is null only
+  if there are none. Until the judging, a child may see only their own.
 - Given each child's total, a ladder keeps them all, in order, and only those with more points are
   placed above a child.
 - Given a child's score in each week of a term, their points are the total of their `counted_weeks`.
   Those are at most `best` different weeks, in rising order and none worth 0, and no other choice of
-  as many adds up to more. Gathering those scores is only tested.
+  as many adds up to more.
 - A leader is refused the ending of a term just when it's unknown, has ended or has a week that isn't
   judged.
 
-These stop at the value that a handler returns, before it's written as JSON. They trust each handler
-to pass the real caller and to return that value, and say nothing of how long a reply takes. All the
-proofs trust the library's store and sign-in, and leave out a call that panics, which saves nothing.
+Each of those is proved of the code that works the answer out, and not of the whole route. It's only
+tested that a route gives that code the right caller, week, machine, marbles, scores and `best`, and
+that it puts the answer in the right entry and field of the reply. So a slip there could replay the
+wrong machine, or show a child a classmate's `example` early, and no proof would fail.
+
+All the proofs trust the library's store and sign-in. They say nothing of how long a reply takes, or
+of a request that fails with a crash, which saves nothing.
 
 ## What's only tested
 - That valid requests are accepted, and that a week does move on once its deadline has come, even
@@ -235,5 +238,5 @@ children. Judging 499 of the largest machines takes from a quarter to a half of 
 test/one_term.stet and slow/full_term.stet do the same for a term of 52 weeks. With 499 children and
 over 100,000 defeats, a week's ladder takes about 3 ms, and a term's ladder or its ending about 40.
 test/some_attacks.stet and slow/full_attacks.stet time the list of machines. With 499 machines and
-over 100,000 defeats in the week it takes about 16 ms, though if several hundred children ask for
-that list at the same instant, a few may get 503 and have to ask again.
+over 100,000 defeats in the week it takes about 16 ms, though if all 499 children ask for
+that list at the same instant, about a third may get 503 and have to ask again.
