@@ -37,3 +37,41 @@ None of these is counted as a bug. Each follows up a gap or a limit that README.
 6. **`LEADER_NAME` can take a club past its 500 members.** With 499 children and a leader, a start
    with a new name added a second leader. That's a way back into a full club, but NOTES.md's limit
    doesn't mention it.
+
+## 2027-01-08, at 67379c6
+**No bug found.** This second review looked where the first didn't, again on the built server.
+
+- **Requests held open across a change:** builds, attacks and a leader's writes whose last byte came
+  after a deadline, a removal or a new password were all refused. 60 removals raced against builds
+  left no machine behind, and 40 new passwords raced against logins left no old session.
+- **The most that the limits allow:** all 2,485,020 defeats that 499 children can score in a week.
+  The list of machines took 0.18 s, and a restart 4.5 s. Twelve full weeks that were due at one instant
+  were judged in 2 s while 32 children kept building. 20,000 weeks and 110 ended terms worked too.
+- **One busy child:** 160,000 changes of machine, each with a new idempotency key, left the memory
+  at 19 MB and the data at 5 MB.
+- **The data:** 72 flipped bits, and each file missing in turn. The server either had every point or
+  refused to start. With a limit on file size, writes got 507, and a judging that fell due waited
+  until it was lifted. Going back to the release before terms and forward again, twice, lost nothing.
+- **Odd input:** 60 more names (`?`, `#`, `\`, `%2f`, and letters with odd cases or two encodings).
+  Each one that was accepted could log in, build, be attacked and be removed. Also time zones, leap
+  seconds, odd passwords and term names, fractions, repeated JSON fields and odd paths. Nothing got a 500.
+- **Not tried:** setting the machine's clock back.
+
+### For the owner to decide
+None of these is counted as a bug. The six above are still open.
+
+1. **A slip in `REMOVE_LEADER` leaves the leader in, with no warning.** With `le` or `lee,kim`, the
+   server started as usual, as NOTES.md says, and Lee's session still worked. Its log didn't mention
+   the setting, so whoever runs it could think that he was out.
+2. **`/healthz` gets 200 while nothing can be saved.** With the data folder moved, deleted or swapped
+   under the running server, attacks got 503 from the first or second on, and `/healthz` stayed at 200.
+   Since deadlines aren't extended, a fault that no monitor sees could cost a week its attacks.
+3. **Copying a backup over a running server's files isn't noticed.** After an older `state.1` was
+   copied over the live one, two more attacks were answered as scored. The next start refused the
+   data as damaged. README.md says nothing about making or restoring a backup.
+4. **Giving a child's name as `LEADER_NAME` uses it up for good.** A start with `samantha`, a child,
+   logged a warning and added nobody. After she was removed, it still added nobody, though removing
+   her first works. README.md says only that a removed leader's name can't be a leader's again.
+5. **A removed child's name stays on disk for a while.** It was still in the data folder after the
+   removal and a clean stop, and went at the next start. The store's guide allows a day. NOTES.md
+   says just that it's erased.
