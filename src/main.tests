@@ -1,5 +1,6 @@
 // These tests run the real server on a simulated network, disk and clock. Each begins on Monday
 // 2027-03-01, just after 09:00 UTC.
+import io
 import json
 import tasks
 import time
@@ -1495,6 +1496,46 @@ test "whatever fails as a term ends, an ending that was acknowledged holds" {
     _ = enroll(lee, "di")
     expect winners_in(ann.get("/terms/1")) == `["bo"]`
     expect ann.get("/terms/1/ladder").body == standing
+  })
+}
+
+// ## The health check
+
+fn health_status() -> Int { anonymous().get("/healthz").status() }
+
+// Returns Lee, Ann and Bo. Week 1's attacks are open, and Ann's machine has no gates.
+fn start_attacks() -> (TestClient, TestClient, TestClient) {
+  (lee, ann, bo) = start_week()
+  hand_in(ann, 1, no_gates)
+  close_building(lee)
+  (lee, ann, bo)
+}
+
+fn move_folder(from: Path, to: Path) {
+  scenarios.main_host().run_function(() => { expect io.rename(from, to) succeeds })
+}
+
+test "/healthz gets 503 while the data folder is away, and 200 once it's back" {
+  with_server(() => {
+    (_, _, bo) = start_attacks()
+    expect health_status() == 200
+    move_folder("data", "away")
+    wait(1s)
+    expect attack(bo, "ann", [3, 2, 1]).status() == 503
+    for pause in [5s, 20s] {
+      wait(pause)
+      expect health_status() == 503
+    }
+
+    expect ladder_of(bo) == ["1. ann 0", "1. bo 0"]
+    move_folder("away", "data")
+    wait(15s)
+    expect health_status() == 200
+    expect scored(attack(bo, "ann", [3, 2, 1])) == "defeated 10"
+
+    kill()
+    start([])
+    expect ladder_of(bo) == ["1. bo 10", "2. ann 0"]
   })
 }
 
