@@ -6,6 +6,8 @@
   rule 10, and a child could copy the order for 10 points. The rule is kept: until the judging, a
   child's `example` is the lightest of their own defeats, or null. Leaders always get the lightest of
   everyone's, and so do children after the judging. None of the ticket's cases is affected.
+- Should a disk that hangs count as failing? Its saves wait and never fail, so `/healthz` stays at 200.
+  Counting it would take a limit on how long a save may wait, and none has been given.
 
 ## Rules that must always hold
 1. A machine is called sound only if it passes every light-and-heavy pattern, so nobody can defeat a
@@ -33,6 +35,8 @@
     child's name is erased.
 18. `my_defeats` and `my_points` agree with the caller's own rows in that machine's list of defeats.
 19. An `example` was really sent against that machine in that week, and replaying it shows a mistake.
+20. While saves are failing, `/healthz` doesn't go on saying that all is well, and no member's refused
+    request makes it say otherwise.
 
 ## Other rules
 - One server is one club, of up to 500 members counting its leaders. Enrolling another gets 507.
@@ -69,6 +73,8 @@
 - No verdict is given before the judging, though a builder can replay their own machine at any time.
 - Sound machines rank by fewest gates, with depth breaking ties.
 - Equal machines share a rank, and equal children a place. The next one skips, as in 1, 1, 3.
+- Once a save has failed, the disk counts as mended only when it takes a save of 128 KB. So `/healthz`
+  stays at 503 on one that's nearly full, even if small saves work. A lack of memory doesn't affect it.
 - Deadlines aren't extended for time that the server is down. It catches up when it's back.
 - A removed child leaves every ladder but an ended term's, and their name is erased. Their machine is
   withdrawn if building is still open. Otherwise it can no longer be seen or attacked, but is still

@@ -14,6 +14,10 @@ It listens on 127.0.0.1:8080 and keeps its data in data/. `HOST`, `PORT` and `DA
 and `HOSTS` lists the names that it answers to. The `LEADER_` settings add a leader the first time
 that each name is given, so a club can have several.
 
+Have a monitor watch `GET /healthz`, since deadlines aren't extended for a fault. It gets 503 within
+5 seconds of a save failing for a fault of the disk or the data folder, and the log says why. Reads
+still work meanwhile. Within 15 seconds of the fault being mended it gets 200 again, with no restart.
+
 To take a leader's access away, restart the server with `REMOVE_LEADER=name`. Their weeks and the
 children whom they enrolled stay, so give new passwords to any children whose passwords they may
 know. The setting can be left in place, and does nothing if the name is a child's or nobody's. A
@@ -112,7 +116,7 @@ weeks, terms and defeats come 100 at a time: pass a reply's `next` as `?from=`.
 
 | Route | Who | Body, or what it shows |
 |-|-|-|
-| `GET /healthz` | anyone | Whether the server is up |
+| `GET /healthz` | anyone | Whether the server is up, and its saves aren't failing |
 | `POST /login` | anyone | `name`, `password`. The reply has the `token` |
 | `POST /logout` | members | |
 | `PUT /my-password` | leaders | `old_password`, `password`. The reply has a new `token`, and their others stop working |
@@ -232,6 +236,7 @@ of a request that fails with a crash, which saves nothing.
 - That removing a child does withdraw their machines from the open weeks, whenever the server stops.
 - That a child's requests store nothing but their sessions, machines and defeats.
 - That crashes, disk faults and simultaneous attacks lose nothing and score nothing twice.
+- That `/healthz` follows a moved data folder, a full disk and failing syncs, and no other refusal.
 
 test/one_week.stet plays a week on the built server, and slow/full_club.stet does that with 499
 children. Judging 499 of the largest machines takes from a quarter to a half of a second.

@@ -27,8 +27,11 @@
 //   saved rows, which the store's indexes keep, and main.tests compares them.
 // - A term's weeks or ladder change after it has ended. Its ladder is saved with ids and no names,
 //   and `State.rules` keeps that row and the term as they are.
+// - /healthz hides failing saves, or fails for a member's refused request. Only a trial save in
+//   health.stet sets its answer, and main.tests tries each kind of save with each fault.
 
 import cores
+import error
 import settings
 import system
 import server/auth
@@ -43,6 +46,7 @@ import ./accounts
 import ./attacks
 import ./building
 import ./clockwork
+import ./health
 import ./ladder
 import ./replays
 import ./results
@@ -79,12 +83,17 @@ fn add_routes(edit router: http.Router<Text>) {
   results.add_routes(edit router)
   terms.add_routes(edit router)
   ladder.add_routes(edit router)
+  health.add_routes(edit router)
   clockwork.add_jobs(edit router)
-  router.health("/healthz", () => true)
 }
 
 fn sign_in(request: http.SignInRequest) -> auth.SignIn<Text> {
   members.identify_caller(request, database.members())
+}
+
+fn refuse(request: http.Request, failure: error.Error) -> http.Response {
+  health.note_failure(request, failure)
+  http.coded_errors(request, failure)
 }
 
 // Does nothing if the name is a child's or nobody's. No row of the State is a leader's.
@@ -112,7 +121,9 @@ fn main() {
   // Check the settings first, since opening the data may upgrade it, and that can't be undone.
   http_config.validate(host)
   options = saved_state.Options { members: members.Options { max_members } }
-  with saved_state.Store = database.open(options) {
+  with health.Health = health.LastTrial {},
+      Log = health.LogWatcher {},
+      saved_state.Store = database.open(options) {
     members.add_admin_from_env("LEADER_NAME", "LEADER_PASSWORD", database, leader_role)
 
     // This comes second, so that a name that's in both settings is never left a leader.
@@ -121,15 +132,7 @@ fn main() {
     // Up to four cores serve requests. They share what's provided above, and each has its own
     // copy of anything that's created inside this call.
     cores.each(config.core_count(port), _ => {
-      http.serve(
-        host,
-        port,
-        http_config,
-        sign_in,
-        http.coded_errors,
-        add_routes,
-        store: database.upkeep(),
-      )
+      http.serve(host, port, http_config, sign_in, refuse, add_routes, store: database.upkeep())
     })
   }
 }
