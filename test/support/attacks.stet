@@ -29,17 +29,30 @@ fn timed_list(client: web.Client, label: Str) -> List<Listing> {
   machines
 }
 
+// Everyone asks at one instant, and has to get in time just what they get alone.
+fn look_at_once(members: [web.Client], path: Url) {
+  began = Clock.monotonic()
+  replies = tasks.map_index(members.size, max_tasks: members.size, i => members[i].get(path).body)
+  took = Clock.monotonic() - began
+  Console.print("{Str(path)}, for everyone at once: {took}")
+  if took >= 10s { panic("the club waited over 10 seconds") }
+
+  alone = members.map(member => member.get(path).body)
+  if replies != alone { panic("a member didn't get their usual reply") }
+}
+
 pub fn play(children: Int, rivals: Int) {
   var server = start()
   lee = log_in("lee")
   _ = lee.post("/weeks", :json(plan(1h, 1h)))
-  clients = List.filled_by(children, i => {
+  var clients = List.filled_by(children, i => {
     _ = lee.post("/children", :json(credentials("child{i}")))
     client = log_in("child{i}")
     put(client, "/weeks/1/my-machine", design(is_broken: true))
     client
   })
 
+  clients.push(log_in("lee"))
   put(lee, "/weeks/1", plan(2s, 1h))
   wait_for(lee, "attacking")
   _ = tasks.map_index(children, max_tasks: 32, i => {
@@ -78,13 +91,6 @@ pub fn play(children: Int, rivals: Int) {
     panic("a judged list is wrong")
   }
 
-  // At the club's meeting, everyone looks. With several hundred of these long reads waiting at
-  // once, the library turns some away with 503.
-  began = Clock.monotonic()
-  _ = tasks.map_index(children, max_tasks: 100, i => {
-    clients[i].get_json<Machines>("/weeks/1/machines").machines.size
-  })
-
-  Console.print("every child's list, 100 at a time: {Clock.monotonic() - began}")
+  look_at_once(clients, "/weeks/1/machines")
   if exec.stop(server, :term, 10s) is not :exited(0) { panic("the server didn't stop cleanly") }
 }
