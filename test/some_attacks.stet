@@ -1,4 +1,5 @@
-// A small club's attacks. slow/full_attacks.stet plays the same week with the largest.
+// Enough attacks that a judged week's list of machines is a long read.
+// slow/full_attacks.stet plays the same week with the largest.
 import ./support/attacks
 
-fn main() { attacks.play(children: 6, rivals: 3) }
+fn main() { attacks.play(children: 150, rivals: 21) }

@@ -1,6 +1,6 @@
-// Plays a week of heavy attacks on the built server, and times its list of machines. Every machine
-// is as large as is allowed, and each child defeats the next `rivals` of them ten ways. Its
-// settings are those of week.stet.
+// Plays a week of heavy attacks on the built server, and times its lists, alone and with the whole
+// club looking at once. Every machine is as large as is allowed, and each child defeats the next
+// `rivals` of them ten ways. Its settings are those of week.stet.
 import exec
 import json { Json }
 import tasks
@@ -9,6 +9,8 @@ import ./week { credentials, design, log_in, plan, put, start, wait_for }
 
 data Listing { my_defeats: Int, my_points: Int, example: List<Int>? }
 data Machines is Json { machines: List<Listing> }
+data Rung { from_attacks: Int }
+data Ladder is Json { ladder: List<Rung> }
 
 // The machines never touch the last track, so each of these defeats them. The ways from 0 to 9
 // are different attacks, and each is lighter than the one before.
@@ -29,22 +31,50 @@ fn timed_list(client: web.Client, label: Str) -> List<Listing> {
   machines
 }
 
-// Everyone asks at one instant, and has to get in time just what they get alone.
+// A full club's worth of requests is sent at one instant, so in a smaller club each member sends
+// several. Each has to get in time just what that member gets alone.
 fn look_at_once(members: [web.Client], path: Url) {
   began = Clock.monotonic()
-  replies = tasks.map_index(members.size, max_tasks: members.size, i => members[i].get(path).body)
+  replies = tasks.map_index(week.max_children + 1, max_tasks: tasks.unlimited, i => {
+    members[i % members.size].get(path).body
+  })
+
   took = Clock.monotonic() - began
   Console.print("{Str(path)}, for everyone at once: {took}")
   if took >= 10s { panic("the club waited over 10 seconds") }
 
   alone = members.map(member => member.get(path).body)
-  if replies != alone { panic("a member didn't get their usual reply") }
+  for i, reply in replies {
+    if reply != alone[i % members.size] { panic("a member didn't get their usual reply") }
+  }
+}
+
+fn look_at_every_list(members: [web.Client]) {
+  look_at_once(members, "/weeks")
+  look_at_once(members, "/terms")
+  look_at_once(members, "/weeks/1/machines")
+  look_at_once(members, "/weeks/1/machines/child0/defeats")
+  for path in ladders { look_at_once(members, path) }
+}
+
+const ladders: List<Url> = ["/ladder", "/weeks/1/ladder", "/terms/1/ladder"]
+
+// A child's list until the judging, which shows only their own defeats.
+fn own_list(child: Int, children: Int, rivals: Int) -> List<Listing> {
+  List.filled_by(children, builder => {
+    if 1 <= (builder - child).floor_mod(children) <= rivals {
+      Listing { my_defeats: 10, my_points: 19, example: marbles_for(child, way: 9) }
+    } else {
+      Listing { my_defeats: 0, my_points: 0, example: none }
+    }
+  })
 }
 
 pub fn play(children: Int, rivals: Int) {
   var server = start()
   lee = log_in("lee")
   _ = lee.post("/weeks", :json(plan(1h, 1h)))
+  _ = lee.post("/terms", :json(`{"name":"Autumn","first_week":1,"last_week":1}`))
   var clients = List.filled_by(children, i => {
     _ = lee.post("/children", :json(credentials("child{i}")))
     client = log_in("child{i}")
@@ -69,17 +99,18 @@ pub fn play(children: Int, rivals: Int) {
     some(marbles_for(if i < rivals { children - 1 } else { i - 1 }, way: 9))
   })
 
-  own = List.filled_by(children, i => {
-    if 1 <= i <= rivals {
-      Listing { my_defeats: 10, my_points: 19, example: marbles_for(0, way: 9) }
-    } else {
-      Listing { my_defeats: 0, my_points: 0, example: none }
-    }
-  })
-
+  own = own_list(0, children, rivals)
   if timed_list(clients[0], "a child's list") != own { panic("a child's list is wrong") }
   if timed_list(lee, "a leader's list").map(it => it.example) != everyones {
     panic("a leader's list is wrong")
+  }
+
+  look_at_every_list(clients)
+  for i in 0..children {
+    if clients[i].get_json<Machines>("/weeks/1/machines").machines
+        != own_list(i, children, rivals) {
+      panic("a child's list is wrong")
+    }
   }
 
   put(lee, "/weeks/1/judging", json.object().put("judging_at", Clock.now() + 3s).finish())
@@ -91,6 +122,14 @@ pub fn play(children: Int, rivals: Int) {
     panic("a judged list is wrong")
   }
 
-  look_at_once(clients, "/weeks/1/machines")
+  look_at_every_list(clients)
+  look_at_once(clients, "/weeks/1/results")
+  for path in ladders {
+    if lee.get_json<Ladder>(path).ladder
+        != List.filled(children, Rung { from_attacks: rivals * 19 }) {
+      panic("a ladder is wrong")
+    }
+  }
+
   if exec.stop(server, :term, 10s) is not :exited(0) { panic("the server didn't stop cleanly") }
 }
