@@ -37,6 +37,7 @@
 19. An `example` was really sent against that machine in that week, and replaying it shows a mistake.
 20. While saves are failing, `/healthz` doesn't go on saying that all is well, and no member's refused
     request makes it say otherwise.
+21. A full club that looks at once is all served, and each member sees only what they'd have seen alone.
 
 ## Other rules
 - One server is one club, of up to 500 members counting its leaders. Enrolling another gets 507.

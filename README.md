@@ -237,11 +237,14 @@ of a request that fails with a crash, which saves nothing.
 - That a child's requests store nothing but their sessions, machines and defeats.
 - That crashes, disk faults and simultaneous attacks lose nothing and score nothing twice.
 - That `/healthz` follows a moved data folder, a full disk and failing syncs, and no other refusal.
+- That a full club that looks at once is served within 10 seconds, and each member gets the reply that
+  they'd get alone.
 
 test/one_week.stet plays a week on the built server, and slow/full_club.stet does that with 499
 children. Judging 499 of the largest machines takes from a quarter to a half of a second.
 test/one_term.stet and slow/full_term.stet do the same for a term of 52 weeks. With 499 children and
 over 100,000 defeats, a week's ladder takes about 3 ms, and a term's ladder or its ending about 40.
 test/some_attacks.stet and slow/full_attacks.stet time the list of machines. With 499 machines and
-over 100,000 defeats in the week it takes about 16 ms, though if all 499 children ask for
-that list at the same instant, about a third may get 503 and have to ask again.
+over 100,000 defeats in a judged week it takes about 25 ms. If all 500 members ask at one instant,
+they take turns, and the last has it after about 3 seconds on four cores, 5 on two, or 10 on one.
+With that week alone, the other lists, the results and the ladders reach everyone in under a second.

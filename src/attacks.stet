@@ -13,6 +13,7 @@ import ./job { Job }
 import ./judge
 import ./machine { Gate }
 import ./points
+import ./reading
 import ./replays { Order, Replay }
 import ./shape { shape_of }
 import ./state { database, Defeat, DefeatKey, State, Week }
@@ -194,9 +195,10 @@ fn list_defeats(
   builder: Str,
   cursor: Cursor,
 ) -> DefeatsResponse {
-  (club, viewer) = (database.members(), access.viewer_for(caller))
-  builder_id = accounts.id_of(club, builder)
-  database.read(request, state => page_of_defeats(state, club, viewer, number, builder_id, cursor))
+  viewer = access.viewer_for(caller)
+  reading.in_turn(request, (state, club) => {
+    page_of_defeats(state, club, viewer, number, accounts.id_of(club, builder), cursor)
+  })
 }
 
 // Lists the defeats of one machine that the viewer may see.

@@ -9,6 +9,7 @@ import ./accounts
 import ./attacks
 import ./job { Job }
 import ./machine { Gate }
+import ./reading
 import ./state { database, Machine }
 import ./weeks
 
@@ -86,12 +87,11 @@ data MachinesResponse is Json { machines: List<Listing> }
 
 // Lists the machines that the caller may see, and how each has fared.
 fn list(caller: SignedIn<Text>, request: Request, number: Int) -> MachinesResponse {
-  children = accounts.children(database.members())
-  database.read(request, state => {
+  reading.in_turn(request, (state, club) => {
     week = error.found(state.weeks.get(number))
     viewer = access.viewer_for(caller)
     MachinesResponse {
-      machines: children.filter_map(child => {
+      machines: accounts.children(club).filter_map(child => {
         Machine { gates } = try access.read_machine(state, viewer, number, child.id)
         mine = attacks.own_tally(state, viewer, week, number, child.id)
         Listing {

@@ -6,8 +6,9 @@ import server/http { Request, SignedIn }
 import server/members { Members }
 import server/verbs { Verbs }
 import ./accounts
+import ./reading
 import ./standing { Score, Standing, WeekScore }
-import ./state { database, State }
+import ./state { State }
 import ./term { Term }
 
 pub fn add_routes(edit router: http.Router<Text>) {
@@ -55,16 +56,14 @@ fn ladder_by(club: Members, score_of: fn(Str) -> Score) -> Ladder {
 }
 
 fn show(_: SignedIn<Text>, request: Request) -> Ladder {
-  club = database.members()
-  database.read(request, state => ladder_by(club, child => Score {
+  reading.in_turn(request, (state, club) => ladder_by(club, child => Score {
     from_attacks: state.defeats.sum_by(it => it.points, child),
     from_machines: state.awards.sum_by(it => it.points, child),
   }))
 }
 
 fn show_week(_: SignedIn<Text>, request: Request, number: Int) -> Ladder {
-  club = database.members()
-  database.read(request, state => {
+  reading.in_turn(request, (state, club) => {
     _ = error.found(state.weeks.get(number))
     ladder_by(club, child => state.score_in(number, child))
   })
@@ -80,8 +79,7 @@ pub fn term_standings(state: State, club: Members, term: Term) -> List<Standing>
 }
 
 fn show_term(_: SignedIn<Text>, request: Request, number: Int) -> Ladder {
-  club = database.members()
-  database.read(request, state => {
+  reading.in_turn(request, (state, club) => {
     term = error.found(state.terms.get(number))
     describe(club, state.final_ladders.get(number) else term_standings(state, club, term))
   })

@@ -29,9 +29,13 @@
 //   and `State.rules` keeps that row and the term as they are.
 // - /healthz hides failing saves, or fails for a member's refused request. Only a trial save in
 //   health.stet sets its answer, and main.tests tries each kind of save with each fault.
+// - Some of a full club that looks at once get nothing, or another's reply. Long reads take turns
+//   in reading.stet, by the claim below, and share nothing. test/support/attacks.stet compares
+//   them.
 
 import cores
 import error
+import semaphore
 import settings
 import system
 import server/auth
@@ -48,6 +52,7 @@ import ./building
 import ./clockwork
 import ./health
 import ./ladder
+import ./reading
 import ./replays
 import ./results
 import ./state { database, leader_role }
@@ -64,6 +69,9 @@ claim never uses private_rows.read_as except [
 
 // This needs no Reader, so it's kept to the indexes that add up each child's points.
 claim never uses private_rows.Private.read_for_index except [state.DefeatIndexes.add_keys]
+
+// A long read that didn't wait its turn could be refused when the whole club looks at once.
+claim never uses saved_state.Database.read except [reading.in_turn]
 
 // The whole club is judged in one change, and fits on one ladder.
 const max_members = 500
@@ -132,7 +140,10 @@ fn main() {
     // Up to four cores serve requests. They share what's provided above, and each has its own
     // copy of anything that's created inside this call.
     cores.each(config.core_count(port), _ => {
-      http.serve(host, port, http_config, sign_in, refuse, add_routes, store: database.upkeep())
+      // allow(per-core-state): each core's reads take turns among themselves
+      with reading.Turns = semaphore.Semaphore(reading.turns_per_core) {
+        http.serve(host, port, http_config, sign_in, refuse, add_routes, store: database.upkeep())
+      }
     })
   }
 }

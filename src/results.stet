@@ -5,7 +5,8 @@ import server/http { Request, SignedIn }
 import server/members { Members }
 import server/verbs { Verbs }
 import ./ranking { Measure, Verdict }
-import ./state { Award, database, State }
+import ./reading
+import ./state { Award, State }
 
 pub fn add_routes(edit router: http.Router<Text>) {
   router.read("GET /weeks/:number/results", show)
@@ -122,6 +123,5 @@ fn results_of(state: State, club: Members, number: Int) -> Results {
 }
 
 fn show(_: SignedIn<Text>, request: Request, number: Int) -> Results {
-  club = database.members()
-  database.read(request, state => results_of(state, club, number))
+  reading.in_turn(request, (state, club) => results_of(state, club, number))
 }

@@ -5,6 +5,7 @@ import server/http { Created, Reply, Request, Response, SignedIn, Staff }
 import server/members { Members }
 import server/verbs { Verbs }
 import ./ladder
+import ./reading
 import ./standing
 import ./state { database, State }
 import ./term { Term }
@@ -53,8 +54,7 @@ TermsResponse is Json { writes_null = true }
 
 // The newest term comes first.
 fn list(_: SignedIn<Text>, request: Request, cursor: Cursor) -> TermsResponse {
-  club = database.members()
-  database.read(request, state => {
+  reading.in_turn(request, (state, club) => {
     terms = state.terms.all().reversed()
     page = terms.page(cursor.from, page_size, (number, term) => describe(state, club, number, term))
     TermsResponse { terms: page.items, next: page.next }

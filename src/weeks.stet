@@ -4,6 +4,7 @@ import json { Json }
 import server/http { Created, Reply, Request, Response, SignedIn, Staff }
 import server/verbs { Verbs }
 import ./job { Job }
+import ./reading
 import ./schedule { Schedule }
 import ./state { database, Phase, State, Week }
 
@@ -49,7 +50,7 @@ WeeksResponse is Json { writes_null = true }
 
 // The newest week comes first.
 fn list(_: SignedIn<Text>, request: Request, cursor: Cursor) -> WeeksResponse {
-  database.read(request, state => {
+  reading.in_turn(request, (state, _) => {
     weeks = state.weeks.all().reversed()
     page = weeks.page(cursor.from, page_size, (number, week) => describe(state, number, week))
     WeeksResponse { weeks: page.items, next: page.next }
