@@ -272,6 +272,22 @@ test "a start with REMOVE_LEADER takes away that leader's access, and nothing el
   })
 }
 
+// Restarts the server with this value, and returns the log's lines about the setting.
+fn start_removing(name: Str) -> List<Text> {
+  since = checkpoint()
+  start(["REMOVE_LEADER={name}"])
+  since.log_lines().filter(line => line.contains("REMOVE_LEADER"))
+}
+
+test "a slip in REMOVE_LEADER logs a warning" {
+  with_server(() => {
+    lee = log_in("lee")
+    expect start_removing("le")
+      == ["warn: REMOVE_LEADER=le is nobody's name, so nobody was removed"]
+    expect is_logged_in(lee)
+  })
+}
+
 test "a removed leader stays out however their name is spelled, and a child may then have it" {
   (name, spelling) = each(("max", "MAX"), ("Max@club.example", "max@CLUB.example"))
   with_server(() => {
