@@ -288,6 +288,34 @@ test "a slip in REMOVE_LEADER logs a warning" {
   })
 }
 
+test "each start logs one line that says what REMOVE_LEADER did, unless it's empty" {
+  names = ["lee", "LEE", "ann", "le", "lee,max", "lee ", " ", "le\nle", ""]
+  starts = [each(names), each(names)]
+  with_server(() => {
+    lee = log_in("lee")
+    ann = enroll(lee, "ann")
+    since = checkpoint()
+    start([])
+    expect not since.was_logged("REMOVE_LEADER")
+    for name in starts {
+      was_in = is_logged_in(lee)
+      lines = start_removing(name)
+      is_removed = was_in and not is_logged_in(lee)
+      expect is_removed == (was_in and name is "lee" | "LEE" | "lee ") and is_logged_in(ann)
+
+      expected: LogLine = if is_removed {
+        "info: REMOVE_LEADER={name} named a leader, who was removed"
+      } else if name == "ann" {
+        "warn: REMOVE_LEADER={name} is a child's name, so nobody was removed"
+      } else {
+        "warn: REMOVE_LEADER={name} is nobody's name, so nobody was removed"
+      }
+
+      expect lines.join("\n") == if name == "" { "" } else { Str(expected) }
+    }
+  })
+}
+
 test "a removed leader stays out however their name is spelled, and a child may then have it" {
   (name, spelling) = each(("max", "MAX"), ("Max@club.example", "max@CLUB.example"))
   with_server(() => {
