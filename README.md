@@ -18,10 +18,16 @@ Have a monitor watch `GET /healthz`, since deadlines aren't extended for a fault
 5 seconds of a save failing for a fault of the disk or the data folder, and the log says why. Reads
 still work meanwhile. Within 15 seconds of the fault being mended it gets 200 again, with no restart.
 
-To take a leader's access away, restart the server with `REMOVE_LEADER=name`. Their weeks and the
-children whom they enrolled stay, so give new passwords to any children whose passwords they may
-know. The setting can be left in place, and does nothing if the name is a child's or nobody's. A
-removed leader's name can't be a leader's again, so use a new one to add them back. A leader whose
+To take a leader's access away, restart the server with `REMOVE_LEADER=name`. Then check its log,
+which has one line like these whenever the setting isn't empty:
+
+    info: REMOVE_LEADER=lee named a leader, who was removed
+    warn: REMOVE_LEADER=ann is a child's name, so nobody was removed
+    warn: REMOVE_LEADER=le is nobody's name, so nobody was removed
+
+The leader's weeks and the children whom they enrolled stay, so give new passwords to any children
+whose passwords they may know. The setting can be left in place, though each later start then warns.
+A removed leader's name can't be a leader's again, so use a new one to add them back. A leader whose
 password has got out can change it with `PUT /my-password`.
 
 If a classmate has been guessing at a child's password, give the child a new one with
@@ -233,6 +239,7 @@ of a request that fails with a crash, which saves nothing.
 - The ladders' totals, writing replies as JSON, the date of the weekend, and who may manage accounts.
 - That a leader's new password or removal ends their sessions, and that no request removes a leader
   or changes another's password.
+- That a start's log says truly what `REMOVE_LEADER` did.
 - That removing a child does withdraw their machines from the open weeks, whenever the server stops.
 - That a child's requests store nothing but their sessions, machines and defeats.
 - That crashes, disk faults and simultaneous attacks lose nothing and score nothing twice.

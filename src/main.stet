@@ -35,6 +35,7 @@
 
 import cores
 import error
+import logging
 import semaphore
 import settings
 import system
@@ -104,15 +105,22 @@ fn refuse(request: http.Request, failure: error.Error) -> http.Response {
   http.coded_errors(request, failure)
 }
 
-// Does nothing if the name is a child's or nobody's. No row of the State is a leader's.
+// Logs one line, so that a slip in the name can't pass for a removal. No row of the State is a
+// leader's.
 fn remove_leader(name: Str) {
-  leader = database.members().any_by_name(name) else return
-  if leader.role < leader_role { return }
+  leader = database.members().any_by_name(name)
+    else return logging.warn("REMOVE_LEADER={name} is nobody's name, so nobody was removed")
+
+  if leader.role < leader_role {
+    return logging.warn("REMOVE_LEADER={name} is a child's name, so nobody was removed")
+  }
 
   database.change(rules.no_caller(), (_, tx) => {
     tx.allow_when_full()
     members.remove_account(edit tx, leader.id, members.allowed_by_app(), database)
   })
+
+  logging.info("REMOVE_LEADER={name} named a leader, who was removed")
 }
 
 // HOSTS lists the names that the server answers to, and DATA is the folder for its data.
