@@ -35,6 +35,46 @@ If a classmate has been guessing at a child's password, give the child a new one
 logged out. The guessing has to stop first: the limit on wrong passwords isn't cleared, so the
 child's login may get 429 while it goes on, and may wait half a minute after it ends.
 
+## Backups
+**Never change, replace or copy over a running server's files.** It may not notice, and go on
+answering that attacks have scored. They're lost, and the next start refuses the data as damaged.
+Don't copy *from* them either, since the copy may not be whole.
+
+Run these commands in the folder where you start the server, with the same `DATA` if you set it.
+
+### Making a backup
+1. Stop the server with Ctrl-C or SIGTERM, and wait until it has exited.
+2. Copy the whole data folder. A backup is named for its time in UTC, and one that still ends in
+   `.part` is unfinished.
+
+       backup=backups/$(date -u +%Y%m%dT%H%M%SZ)
+       mkdir -p backups && cp -a "${DATA:-data}/." "$backup.part" &&
+         sync "$backup.part"/* && mv "$backup.part" "$backup"
+
+3. Start the server again. Keep a copy of the backup on another machine, and keep it private, since
+   it has the children's names and the hashes of their passwords, even after they're removed.
+
+### Restoring a backup
+1. Stop the server, and wait until it has exited.
+2. Put a copy of the backup in place of the whole data folder. The first line picks the newest, so
+   change it for an older one. What was there is kept beside it, as `data.replaced-` and the time.
+
+       backup=$(ls -d backups/*Z | tail -n 1)
+       data=$(realpath -m "${DATA:-data}") now=$(date -u +%Y%m%dT%H%M%SZ)
+       cp -a "$backup" "$data.part-$now" && sync "$data.part-$now"/* &&
+         { [ ! -e "$data" ] || mv "$data" "$data.replaced-$now"; } && mv "$data.part-$now" "$data"
+
+3. Start the server again.
+
+**A restore undoes everything since the backup:** machines, attacks and their points, results, weeks,
+terms and their endings, and new members. That includes **removals and new passwords**. A removed
+child or leader is back, and old passwords work again, as do sessions that have since been ended. So
+make those removals and set those passwords again straight away, with `REMOVE_LEADER` for a leader.
+
+**Deadlines that have passed since the backup take effect at once.** As the server starts, building
+closes and weeks are judged, on just the machines that the backup has. A deadline that was put off
+since the backup is back at its old time. No week can then be reopened.
+
 ## A week in a minute
 This needs curl, sed and GNU date.
 
@@ -239,6 +279,7 @@ of a request that fails with a crash, which saves nothing.
 - The ladders' totals, writing replies as JSON, the date of the weekend, and who may manage accounts.
 - That a leader's new password or removal ends their sessions, and that no request removes a leader
   or changes another's password.
+- That the steps for backups run as they're shown here, and what a restore undoes.
 - That a start's log says truly what `REMOVE_LEADER` did.
 - That removing a child does withdraw their machines from the open weeks, whenever the server stops.
 - That a child's requests store nothing but their sessions, machines and defeats.
