@@ -49,7 +49,8 @@
   doesn't bring them back. If the name is a child's or nobody's, the server starts as usual. If
   both settings give one new name, the removal wins, and uses the name up.
 - Wrong passwords are limited by name and address. So a child who keeps guessing can stop a classmate
-  from logging in there, though not end their session. A new password doesn't clear that limit.
+  or a leader from logging in there, though not end their session. A new password doesn't clear that
+  limit.
 - A machine has at most 200 gates, and may have none. A gate names its left track first, and `[2,1]`
   is refused.
 - "The same attack" is the same child, machine and *relative* order, so 3 1 2 and 30 10 20 are one.

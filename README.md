@@ -35,6 +35,13 @@ If a classmate has been guessing at a child's password, give the child a new one
 logged out. The guessing has to stop first: the limit on wrong passwords isn't cleared, so the
 child's login may get 429 while it goes on, and may wait half a minute after it ends.
 
+**The same can happen to a leader.** While a child keeps guessing at a leader's password, even the
+right one may get 429 from that address, since the server can't tell the two apart. A school's
+computers often share one address. There are three ways round it:
+- Use a session that the leader already has. Guessing never ends one, so log in before the club meets.
+- Log in from another address, such as a phone's mobile connection.
+- Have a second leader log in, whose name isn't being guessed at. That works from the same address.
+
 ## Backups
 **Never change, replace or copy over a running server's files.** It may not notice, and go on
 answering that attacks have scored. They're lost, and the next start refuses the data as damaged.
@@ -280,6 +287,7 @@ of a request that fails with a crash, which saves nothing.
 - That a leader's new password or removal ends their sessions, and that no request removes a leader
   or changes another's password.
 - That the steps for backups run as they're shown here, and what a restore undoes.
+- The three ways round a child's guessing at a leader's password.
 - That a start's log says truly what `REMOVE_LEADER` did.
 - That removing a child does withdraw their machines from the open weeks, whenever the server stops.
 - That a child's requests store nothing but their sessions, machines and defeats.

@@ -257,6 +257,36 @@ test "of two changes of password at once, one wins, and no login with the old on
   })
 }
 
+fn log_in_from(address: Str, name: Str, password: Str) -> Reply {
+  body = json.object().put("name", name).put("password", password).finish()
+  anonymous().with_header("x-forwarded-for", address).post("/login", body)
+}
+
+test "guessing can keep a leader from logging in, but there are three ways round it" {
+  (school, home) = ("203.0.113.5", "198.51.100.7")
+  with_server(() => {
+    start(["STET_BEHIND_PROXY=http", "HOSTS=127.0.0.1"])  // so that callers can have addresses
+    (lee, _) = (log_in("lee"), add_leader("kim"))
+    stops_at = Clock.now() + 5m
+    _ = tasks.all(
+      () => tasks.map_index(3, _ => {
+        while Clock.now() < stops_at {
+          _ = log_in_from(school, "lee", "guess {Clock.now()}")
+          wait(1s)
+        }
+      }),
+      () => {
+        wait(4m)
+        expect log_in_from(school, "lee", "lee password").status() == 429
+        expect lee.with_header("x-forwarded-for", school).get("/children").status() == 200
+        expect log_in_from(home, "lee", "lee password").status() == 200
+        expect log_in_from(school, "kim", "kim password").status() == 200
+        expect Clock.now() < stops_at
+      },
+    )
+  })
+}
+
 test "a start with REMOVE_LEADER takes away that leader's access, and nothing else" {
   with_server(() => {
     (lee, max) = (log_in("lee"), add_leader("max"))
