@@ -1,11 +1,6 @@
 # Notes
 
 ## Open questions
-- Should a child see a classmate's order as a machine's `example` before the judging? The ticket
-  that added `example` picks it from all of the machine's defeats, in any phase. That clashes with
-  rule 10, and a child could copy the order for 10 points. The rule is kept: until the judging, a
-  child's `example` is the lightest of their own defeats, or null. Leaders always get the lightest of
-  everyone's, and so do children after the judging. None of the ticket's cases is affected.
 - Should a disk that hangs count as failing? Its saves wait and never fail, so `/healthz` stays at 200.
   Counting it would take a limit on how long a save may wait, and none has been given.
 
