@@ -302,5 +302,5 @@ test/one_term.stet and slow/full_term.stet do the same for a term of 52 weeks. W
 over 100,000 defeats, a week's ladder takes about 3 ms, and a term's ladder or its ending about 40.
 test/some_attacks.stet and slow/full_attacks.stet time the list of machines. With 499 machines and
 over 100,000 defeats in a judged week it takes about 25 ms. If all 500 members ask at one instant,
-they take turns, and the last has it after about 3 seconds on four cores, 5 on two, or 10 on one.
+they take turns, and the last has it after 3 or 4 seconds on four cores, 5 on two, or 10 on one.
 With that week alone, the other lists, the results and the ladders reach everyone in under a second.
