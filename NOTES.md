@@ -1,9 +1,5 @@
 # Notes
 
-## Open questions
-- Should a disk that hangs count as failing? Its saves wait and never fail, so `/healthz` stays at 200.
-  Counting it would take a limit on how long a save may wait, and none has been given.
-
 ## Rules that must always hold
 1. A machine is called sound only if it passes every light-and-heavy pattern, so nobody can defeat a
    sound machine.

@@ -17,6 +17,7 @@ that each name is given, so a club can have several.
 Have a monitor watch `GET /healthz`, since deadlines aren't extended for a fault. It gets 503 within
 5 seconds of a save failing for a fault of the disk or the data folder, and the log says why. Reads
 still work meanwhile. Within 15 seconds of the fault being mended it gets 200 again, with no restart.
+**A disk that hangs doesn't count as failing.** Its saves wait and never fail, so `/healthz` stays at 200.
 
 To take a leader's access away, restart the server with `REMOVE_LEADER=name`. Then check its log,
 which has one line like these whenever the setting isn't empty:
