@@ -73,6 +73,8 @@
   withdrawn if building is still open. Otherwise it can no longer be seen or attacked, but is still
   judged, and keeps its place in the results with a null name. Points that others earned against it
   stay.
+- A removed child's name leaves the replies at once, but may stay in the data folder until the next
+  start, or for up to a day.
 - A term's name is kept as it's sent. Its 60 characters are Unicode code points, and tabs and other
   blank characters count as spaces. Names may repeat.
 - Only a term's `first_week` is limited to 100,000, so its last may be up to 51 past that.

@@ -12,7 +12,9 @@ week, for each term and for all time.
 
 It listens on 127.0.0.1:8080 and keeps its data in data/. `HOST`, `PORT` and `DATA` change those,
 and `HOSTS` lists the names that it answers to. The `LEADER_` settings add a leader the first time
-that each name is given, so a club can have several.
+that each name is given, so a club can have several. They do so even if the club already has its 500
+members. If `LEADER_NAME` is a present child's name, the server logs a warning and adds nobody, and
+that name can never be a leader's, even once the child has been removed.
 
 Have a monitor watch `GET /healthz`, since deadlines aren't extended for a fault. It gets 503 within
 5 seconds of a save failing for a fault of the disk or the data folder, and the log says why. Reads
