@@ -21,21 +21,24 @@ Have a monitor watch `GET /healthz`, since deadlines aren't extended for a fault
 still work meanwhile. Within 15 seconds of the fault being mended it gets 200 again, with no restart.
 **A disk that hangs doesn't count as failing.** Its saves wait and never fail, so `/healthz` stays at 200.
 
-To take a leader's access away, restart the server with `REMOVE_LEADER=name`. Then check its log,
-which has one line like these whenever the setting isn't empty:
+Only whoever runs the server can remove a leader, even the last one. Restart it with
+`REMOVE_LEADER=name`, and then check its log, which has one line like these whenever the setting isn't
+empty:
 
     info: REMOVE_LEADER=lee named a leader, who was removed
     warn: REMOVE_LEADER=ann is a child's name, so nobody was removed
     warn: REMOVE_LEADER=le is nobody's name, so nobody was removed
 
-The leader's weeks and the children whom they enrolled stay, so give new passwords to any children
-whose passwords they may know. The setting can be left in place, though each later start then warns.
-A removed leader's name can't be a leader's again, so use a new one to add them back. A leader whose
-password has got out can change it with `PUT /my-password`.
+That frees the leader's place in the club. Their weeks and the children whom they enrolled stay, so
+give new passwords to any children whose passwords they may know. The setting can be left in place,
+though each later start then warns. A removed leader's name can't be a leader's again, so use a new one
+to add them back. If `LEADER_NAME` and `REMOVE_LEADER` give the same new name, the removal wins, and uses
+the name up. A leader whose password has got out can change it with `PUT /my-password`.
 
-If a classmate has been guessing at a child's password, give the child a new one with
+Wrong passwords are limited by name and address, so a child who keeps guessing can stop a classmate
+from logging in there, though not end their session. Give the classmate a new password with
 `PUT /children/:name/password`. They can log in again with that, and anyone who guessed right is
-logged out. The guessing has to stop first: the limit on wrong passwords isn't cleared, so the
+logged out. The guessing has to stop first: a new password doesn't clear the limit, so the
 child's login may get 429 while it goes on, and may wait half a minute after it ends.
 
 **The same can happen to a leader.** While a child keeps guessing at a leader's password, even the
@@ -155,14 +158,19 @@ they take if gates on different tracks work at once. Weights are whole numbers f
 
 A week is `building` until `closes_at`, then `attacking` until `judging_at`, and then `judged`. If
 `judging_at` is left out, it's the next Saturday at noon UTC. A leader can move it, earlier or later,
-until it has come.
+until it has come, and so may cut the attacks short. After that a move gets 409 `attacks_ended`, even if
+the results aren't out yet.
+
+Sound machines rank by size, and depth breaks ties. Two attacks by one child on one machine are the
+same if their marbles are in the same *relative* order, as 3 1 2 and 30 10 20 are.
 
 | For | Points |
 |-|-|
 | A child's first defeat of a machine | 10 |
 | Each of the next nine different orders that defeat it | 1 |
 | Any new order that defeats it after those, which gets 409 `enough` | 0 |
-| The same order again, even with other weights | 0 |
+| An order that has scored, sent again with any weights, which is always a `repeat` | 0 |
+| An order that the machine handles, which is always `survived` | 0 |
 | A sound machine that ranks first, second or third | 80, 70 or 60 |
 | Any other sound machine | 50 |
 
@@ -205,7 +213,8 @@ Each entry in a week's list of machines has its `builder`, `size` and `depth`, a
 | `example` | An order that has defeated it, as the weights that were sent, ready to be a replay's `marbles`. It's null if there's none |
 
 Of several defeats, `example` is the lightest on track 1, then on track 2, and so on. It doesn't say
-who sent it. Only attacks that scored count, even if their sender has since been removed. **Until the
+who sent it. Only attacks that scored count, even if their sender has since been removed. So a repeat
+doesn't, even with lighter weights, and nor does the order that the judging gives. **Until the
 judging, a child's `example` comes only from their own defeats,** since they could copy a classmate's
 for points. A leader's always comes from everyone's, and so does a child's after the judging.
 
