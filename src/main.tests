@@ -61,19 +61,43 @@ fn welcome_back(leader: TestClient, name: Str) -> TestClient {
   log_in(name)
 }
 
-// Building closes on Wednesday.
-const sort_three = `{"job":{"tracks":3,"goal":"sort"},"closes_at":"2027-03-03T09:00:00Z"}`
+const wednesday = "2027-03-03T09:00:00Z"
+const friday = "2027-03-05T09:00:00Z"
 
+// A week's plan. `goal` is JSON and the times are text, so that each is sent just as it's written.
+fn plan(
+  tracks: Int = 3,
+  goal: Str = `"sort"`,
+  closes_at: Str = wednesday,
+  judging_at: Str? = none,
+) -> Text {
+  job = json.object().put("tracks", tracks).raw("goal", goal)
+  body = json.object().object("job", job).put("closes_at", closes_at)
+  if judging_at is some(at) { body.put("judging_at", at).finish() } else { body.finish() }
+}
+
+const sort_three = plan()
+
+// A plan to sort three tracks, in a week whose phases last this long from now.
+fn short_plan(building: Duration = 1h, attacking: Duration = 1h) -> Text {
+  closes_at = Clock.now() + building
+  plan(closes_at: "{closes_at}", judging_at: "{closes_at + attacking}")
+}
+
+fn set_week(leader: TestClient, body: Str) { expect leader.post("/weeks", body).status() == 201 }
+
+// Machines for `sort_three`. The first three are sound, and the last two aren't.
 const sound = `{"gates":[[1,2],[2,3],[1,2]]}`
-
-// It fails whenever the lightest marble starts on the right.
-const broken = `{"gates":[[1,2],[2,3]]}`
+const longer = `{"gates":[[1,2],[2,3],[1,2],[1,2]]}`
+const longer_with_wide_gate = `{"gates":[[1,3],[1,2],[2,3],[1,2]]}`
+const broken = `{"gates":[[1,2],[2,3]]}`  // It fails whenever the lightest starts on the right.
+const no_gates = `{"gates":[]}`
 
 // Sets week 1's job, and returns the leader, Ann with a broken machine, and Bo with a sound one.
 fn start_week() -> (TestClient, TestClient, TestClient) {
   lee = log_in("lee")
   (ann, bo) = (enroll(lee, "ann"), enroll(lee, "bo"))
-  expect lee.post("/weeks", sort_three).status() == 201
+  set_week(lee, sort_three)
   expect ann.put("/weeks/1/my-machine", broken).status() == 200
   expect bo.put("/weeks/1/my-machine", sound).status() == 200
   (lee, ann, bo)
@@ -452,14 +476,14 @@ test "a plan that's sent again with its idempotency key sets just one week" {
 test "a week with an impossible job or schedule is refused" {
   with_server(() => {
     lee = log_in("lee")
-    for plan in [
-      sort_three.replace(`"tracks":3`, `"tracks":11`),
-      sort_three.replace(`"sort"`, `{"lightest":3}`),
-      sort_three.replace("2027", "2026"),
-      sort_three.replace("2027-03-03", "9999-12-31"),
-      sort_three.replace(`Z"`, `Z","judging_at":"2027-03-03T09:00:00Z"`),
+    for impossible in [
+      plan(tracks: 11),
+      plan(goal: `{"lightest":3}`),
+      plan(closes_at: "2026-03-03T09:00:00Z"),
+      plan(closes_at: "9999-12-31T09:00:00Z"),
+      plan(closes_at: wednesday, judging_at: wednesday),
     ] {
-      expect lee.post("/weeks", plan).status() == 400
+      expect lee.post("/weeks", impossible).status() == 400
     }
   })
 }
@@ -467,14 +491,14 @@ test "a week with an impossible job or schedule is refused" {
 test "a leader can change a week until building closes" {
   with_server(() => {
     lee = log_in("lee")
-    _ = lee.post("/weeks", sort_three)
-    _ = lee.post("/weeks", sort_three)
-    expect lee.put("/weeks/1", sort_three.replace(`"sort"`, `"middle"`)).status() == 200
+    set_week(lee, sort_three)
+    set_week(lee, sort_three)
+    expect lee.put("/weeks/1", plan(goal: `"middle"`)).status() == 200
     expect lee.put("/weeks/3", sort_three).status() == 404
     expect lee.get("/weeks").text_at("weeks.1.job.goal") == "middle"
 
     close_building(lee)
-    later = sort_three.replace("03-03", "03-05")
+    later = plan(closes_at: friday)
     expect lee.put("/weeks/1", later).text_at("error") == "building_closed"
 
     move_clock(day * -2)
@@ -487,8 +511,8 @@ test "a week moves on at each deadline, and not before" {
   fraction = each("", ".0005")
   with_server(() => {
     lee = log_in("lee")
-    deadlines = "09:00:00{fraction}Z\",\"judging_at\":\"2027-03-03T10:00:00{fraction}Z"
-    week = lee.post("/weeks", sort_three.replace("09:00:00Z", deadlines))
+    (nine, ten) = ("2027-03-03T09:00:00{fraction}Z", "2027-03-03T10:00:00{fraction}Z")
+    week = lee.post("/weeks", plan(closes_at: nine, judging_at: ten))
     for (field, from, to) in [
       ("closes_at", "building", "attacking"),
       ("judging_at", "attacking", "judged"),
@@ -505,10 +529,10 @@ test "a week moves on at each deadline, and not before" {
 
 // ## Moving the judging
 
-fn judging_at(moment: Moment) -> Text { json.object().put("judging_at", moment).finish() }
+fn judging_body(moment: Moment) -> Text { json.object().put("judging_at", moment).finish() }
 
 fn move_judging(client: TestClient, from_now: Duration) -> Reply {
-  client.put("/weeks/1/judging", judging_at(Clock.now() + from_now))
+  client.put("/weeks/1/judging", judging_body(Clock.now() + from_now))
 }
 
 fn has_ended(reply: Reply) -> Bool {
@@ -518,9 +542,7 @@ fn has_ended(reply: Reply) -> Bool {
 test "a judging that's a year away can be brought forward, and then never moved again" {
   with_server(() => {
     (lee, _, bo) = start_week()
-    expect lee.put("/weeks/1", sort_three.replace(`Z"`, `Z","judging_at":"2028-03-06T12:00:00Z"`))
-        .status()
-      == 200
+    expect lee.put("/weeks/1", plan(judging_at: "2028-03-06T12:00:00Z")).status() == 200
     close_building(bo)
     before = lee.get("/weeks/1")
     moved = move_judging(lee, 3s)
@@ -565,15 +587,15 @@ test "only a leader moves the judging, and only to a time that's to come and aft
   with_server(() => {
     (lee, ann, _) = start_week()
     closes_at = Clock.now() + 1h
-    week = lee.put("/weeks/1", sort_three.replace("2027-03-03T09:00:00Z", "{closes_at}"))
-    expect lee.put("/weeks/1/judging", judging_at(closes_at)).status() == 400
+    week = lee.put("/weeks/1", plan(closes_at: "{closes_at}"))
+    expect lee.put("/weeks/1/judging", judging_body(closes_at)).status() == 400
     for from_now in [30m, day * -1] { expect move_judging(lee, from_now).status() == 400 }
     for body in ["\{\}", `{"judging_at":null}`, `{"judging_at":"soon"}`, sort_three] {
       expect lee.put("/weeks/1/judging", body).status() == 400
     }
 
     expect move_judging(ann, 2h).status() == 403
-    expect lee.put("/weeks/99/judging", judging_at(closes_at + 1h)).status() == 404
+    expect lee.put("/weeks/99/judging", judging_body(closes_at + 1h)).status() == 404
     expect lee.get("/weeks/1").body == week.body
 
     moved = move_judging(lee, 2h)
@@ -634,8 +656,8 @@ test "a machine is hidden from other children until building closes, and is then
     expect ann.get("/weeks/1/machines/bo").text_at("error") == "hidden"
     expect lee.get("/weeks/1/machines").int_at("machines.size") == 2
     expect lee.put("/weeks/1/my-machine", sound).status() == 403
-    expect lee.put("/weeks/1", sort_three.replace(":3", ":2")).text_at("error") == "has_machines"
-    expect lee.put("/weeks/1", sort_three.replace("T09", "T08")).status() == 200
+    expect lee.put("/weeks/1", plan(tracks: 2)).text_at("error") == "has_machines"
+    expect lee.put("/weeks/1", plan(closes_at: "2027-03-03T08:00:00Z")).status() == 200
 
     close_building(ann)
     expect ann.get("/weeks/1/machines/bo").json_at("gates") == "[[1,2],[2,3],[1,2]]"
@@ -664,14 +686,14 @@ test "a removed child's machine is withdrawn while building is open" {
     (lee, ann, _) = start_week()
     expect ann.delete("/weeks/1/my-machine").status() == 204
     expect lee.delete("/children/bo").status() == 204
-    expect lee.put("/weeks/1", sort_three.replace(":3", ":2")).status() == 200
+    expect lee.put("/weeks/1", plan(tracks: 2)).status() == 200
   })
 }
 
 test "a child who's removed while building is open takes no rank, even if the server then stops" {
   with_server(() => {
     (lee, ann, _) = start_week()
-    expect ann.put("/weeks/1/my-machine", sound.replace("[[", "[[1,3],[")).status() == 200
+    expect ann.put("/weeks/1/my-machine", longer_with_wide_gate).status() == 200
 
     // On a slow disk, whatever is left until after the reply isn't saved before the power fails.
     set_disk_fault(:slow(1s))
@@ -742,7 +764,7 @@ test "a child can defeat one machine in ten ways, for 19 points" {
   with_server(() => {
     lee = log_in("lee")
     (ann, bo, cy) = (enroll(lee, "ann"), enroll(lee, "bo"), enroll(lee, "cy"))
-    expect lee.post("/weeks", sort_three.replace(":3", ":4")).status() == 201
+    set_week(lee, plan(tracks: 4))
     expect ann.put("/weeks/1/my-machine", `{"gates":[]}`).status() == 200
     close_building(lee)
     for i, marbles in orders {
@@ -863,7 +885,7 @@ test "the pages of weeks have each week once, with the newest first" {
   (count, sizes) = each<(Int, List<Int>)>((0, [0]), (100, [100]), (201, [100, 100, 1]))
   with_server(() => {
     lee = log_in("lee")
-    for _ in 0..count { expect lee.post("/weeks", sort_three).status() == 201 }
+    for _ in 0..count { set_week(lee, sort_three) }
     pages = pages_of(lee, "/weeks").map(page => weeks_on(page))
     expect pages.map(page => Int(page.size)) == sizes
     expect pages.flat_map(page => page) == List.filled_by(count, i => count - i)
@@ -873,9 +895,9 @@ test "the pages of weeks have each week once, with the newest first" {
 test "a page's cursor outlasts a new week and a restart, and a bad one gets the first page" {
   with_server(() => {
     lee = log_in("lee")
-    for _ in 0..102 { expect lee.post("/weeks", sort_three).status() == 201 }
+    for _ in 0..102 { set_week(lee, sort_three) }
     next = lee.get("/weeks").text_at("next")
-    expect lee.post("/weeks", sort_three).status() == 201
+    set_week(lee, sort_three)
     kill()
     start([])
     expect weeks_on(lee.get("/weeks?from={next}")) == [2, 1]
@@ -966,7 +988,7 @@ test "sound machines are ranked, and each failure comes with an order that shows
   with_server(() => {
     (lee, ann, _) = start_week()
     _ = enroll(lee, "cy").put("/weeks/1/my-machine", sound)
-    _ = enroll(lee, "di").put("/weeks/1/my-machine", sound.replace("[[", "[[1,3],["))
+    _ = enroll(lee, "di").put("/weeks/1/my-machine", longer_with_wide_gate)
     close_building(ann)
     expect ann.get("/weeks/1/results").text_at("error") == "not_judged"
 
@@ -1022,7 +1044,7 @@ test "the ladder adds up attacks and machines over the weeks, and ties share a p
     expect ladder_of(ann) == ["1. bo 10", "1. cy 10", "3. ann 0"]
 
     reach_weekend(ann)
-    _ = lee.post("/weeks", sort_three.replace("03-03", "03-08"))
+    set_week(lee, plan(closes_at: "2027-03-08T09:00:00Z"))
     for builder in [ann, cy] { _ = builder.put("/weeks/2/my-machine", broken) }
     move_clock(day * 2)
     expect becomes_true(10s, () => ann.get("/weeks/2").text_at("phase") == "attacking")
@@ -1039,19 +1061,6 @@ test "the ladder adds up attacks and machines over the weeks, and ties share a p
 }
 
 // ## A week's ladder
-
-const longer = `{"gates":[[1,2],[2,3],[1,2],[1,2]]}`
-const no_gates = `{"gates":[]}`
-
-// Sets a week that's built for an hour and attacked for an hour.
-fn set_week(lee: TestClient) {
-  plan = json
-    .object()
-    .object("job", json.object().put("tracks", 3).put("goal", "sort"))
-    .put("closes_at", Clock.now() + 1h)
-    .put("judging_at", Clock.now() + 2h)
-  expect lee.post("/weeks", plan.finish()).status() == 201
-}
 
 fn hand_in(child: TestClient, week: Int, design: Str) {
   expect child.put("/weeks/{week}/my-machine", design).status() == 200
@@ -1071,7 +1080,7 @@ fn an_hour_on(client: TestClient, week: Int, phase: Str) {
 fn play_three_weeks() -> (TestClient, TestClient, TestClient, TestClient) {
   lee = log_in("lee")
   (ann, bo, cy) = (enroll(lee, "ann"), enroll(lee, "bo"), enroll(lee, "cy"))
-  for _ in 0..3 { set_week(lee) }
+  for _ in 0..3 { set_week(lee, short_plan()) }
   for (child, design) in [(ann, sound), (bo, longer), (cy, no_gates)] { hand_in(child, 1, design) }
   for (child, design) in [(ann, no_gates), (bo, longer)] { hand_in(child, 2, design) }
   for (child, design) in [(ann, sound), (bo, longer), (cy, sound)] { hand_in(child, 3, design) }
@@ -1116,7 +1125,7 @@ test "a child's weekly ladders add up to their all-time points" {
   with_old_data(() => {
     (lee, ann, bo, cy, di) = resume_old_week()
     defeat_many(di, "bo", 3)
-    set_week(lee)
+    set_week(lee, short_plan())
     for (child, design) in [(ann, no_gates), (bo, longer), (di, sound)] {
       hand_in(child, 2, design)
     }
@@ -1152,7 +1161,7 @@ test "the list of machines shows how each has fared, from building until after t
   with_server(() => {
     lee = log_in("lee")
     (ann, bo, cy) = (enroll(lee, "ann"), enroll(lee, "bo"), enroll(lee, "cy"))
-    set_week(lee)
+    set_week(lee, short_plan())
     for (child, design) in [(ann, no_gates), (bo, sound), (cy, broken)] {
       hand_in(child, 1, design)
     }
@@ -1186,7 +1195,7 @@ test "the list of machines shows how each has fared, from building until after t
     expect lee.delete("/children/cy").status() == 204
     expect machines_of(enroll(lee, "cy")) == ["ann 0 0 [9,2,5]", "bo 0 0 null"]
 
-    set_week(lee)
+    set_week(lee, short_plan())
     hand_in(ann, 2, no_gates)
     an_hour_on(lee, 2, "attacking")
     an_hour_on(lee, 2, "judged")
@@ -1266,7 +1275,7 @@ test "a list that's read during attacks has all of each defeat or none of it" {
 
 // ## Terms
 
-fn term_of(first: Int, last: Int, best: Int? = none, name: Str = "Autumn") -> Text {
+fn term_body(first: Int, last: Int, best: Int? = none, name: Str = "Autumn") -> Text {
   term = json.object().put("name", name).put("first_week", first).put("last_week", last)
   if best is some(count) { term.put("best", count).finish() } else { term.finish() }
 }
@@ -1280,60 +1289,60 @@ test "a leader sets a term and replaces all of it, and it survives a crash" {
   with_server(() => {
     lee = log_in("lee")
     ann = enroll(lee, "ann")
-    made = lee.post("/terms", term_of(1, 3, best: 2))
+    made = lee.post("/terms", term_body(1, 3, best: 2))
     expect made.status() == 201
     expect made.body
       == `{"term":1,"name":"Autumn","first_week":1,"last_week":3,"best":2,"ended":false,"winners":[]}`
 
-    changed = lee.put("/terms/1", term_of(2, 9, name: "Spring"))
+    changed = lee.put("/terms/1", term_body(2, 9, name: "Spring"))
     expect changed.status() == 200
     expect changed.body
       == `{"term":1,"name":"Spring","first_week":2,"last_week":9,"best":null,"ended":false,"winners":[]}`
     expect lee.delete("/terms/1").status() == 405
     expect ann.get("/terms/2").status() == 404
-    expect lee.put("/terms/2", term_of(20, 21)).status() == 404
+    expect lee.put("/terms/2", term_body(20, 21)).status() == 404
 
     power_loss()
     start([])
     expect ann.get("/terms/1").body == changed.body
-    expect conflict_in(lee.post("/terms", term_of(9, 9))) == "overlaps"
-    expect lee.post("/terms", term_of(1, 1, name: "Spring")).int_at("term") == 2
+    expect conflict_in(lee.post("/terms", term_body(9, 9))) == "overlaps"
+    expect lee.post("/terms", term_body(1, 1, name: "Spring")).int_at("term") == 2
   })
 }
 
 test "a term that's invalid, shares a week or comes from a child is refused" {
   with_server(() => {
     (lee, ann, _, _) = play_three_weeks()
-    expect lee.post("/terms", term_of(1, 2)).status() == 201
+    expect lee.post("/terms", term_body(1, 2)).status() == 201
     before = ann.get("/terms").body
-    expect conflict_in(lee.post("/terms", term_of(2, 5))) == "overlaps"
+    expect conflict_in(lee.post("/terms", term_body(2, 5))) == "overlaps"
     for term in [
-      term_of(5, 4),
-      term_of(0, 0),
-      term_of(3, 55),
-      term_of(100_001, 100_001),
-      term_of(3, Int.max_value()),
-      term_of(3, Int.min_value(), best: 1),
-      term_of(Int.min_value(), Int.max_value()),
-      term_of(3, 5, best: 4),
-      term_of(3, 5, best: 0),
-      term_of(3, 5, best: Int.max_value()),
-      term_of(3, 5, name: ""),
-      term_of(3, 5, name: "   "),
-      term_of(3, 5, name: "x".repeat(61)),
+      term_body(5, 4),
+      term_body(0, 0),
+      term_body(3, 55),
+      term_body(100_001, 100_001),
+      term_body(3, Int.max_value()),
+      term_body(3, Int.min_value(), best: 1),
+      term_body(Int.min_value(), Int.max_value()),
+      term_body(3, 5, best: 4),
+      term_body(3, 5, best: 0),
+      term_body(3, 5, best: Int.max_value()),
+      term_body(3, 5, name: ""),
+      term_body(3, 5, name: "   "),
+      term_body(3, 5, name: "x".repeat(61)),
       `{"name":"Autumn","first_week":3}`,
     ] {
       expect lee.post("/terms", term).status() == 400
       expect lee.put("/terms/1", term).status() == 400
     }
 
-    expect ann.post("/terms", term_of(3, 5)).status() == 403
-    expect ann.put("/terms/1", term_of(3, 5)).status() == 403
+    expect ann.post("/terms", term_body(3, 5)).status() == 403
+    expect ann.put("/terms/1", term_body(3, 5)).status() == 403
     expect ann.get("/terms").body == before
 
-    expect lee.post("/terms", term_of(3, 54)).int_at("term") == 2
+    expect lee.post("/terms", term_body(3, 54)).int_at("term") == 2
     expect ann.get("/terms").int_at("terms.0.term") == 2
-    expect conflict_in(lee.put("/terms/1", term_of(1, 3))) == "overlaps"
+    expect conflict_in(lee.put("/terms/1", term_body(1, 3))) == "overlaps"
     expect ann.get("/terms/1").int_at("last_week") == 2
   })
 }
@@ -1341,17 +1350,20 @@ test "a term that's invalid, shares a week or comes from a child is refused" {
 test "a week shows the term that it's in now, wherever it's shown" {
   with_server(() => {
     (lee, ann, _, _) = play_three_weeks()
-    for term in [term_of(1, 2), term_of(3, 54)] { expect lee.post("/terms", term).status() == 201 }
+    for term in [term_body(1, 2), term_body(3, 54)] {
+      expect lee.post("/terms", term).status() == 201
+    }
+
     expect ann.get("/weeks/2").int_at("term") == 1 and ann.get("/weeks/3").int_at("term") == 2
 
-    expect lee.put("/terms/1", term_of(1, 1)).status() == 200
+    expect lee.put("/terms/1", term_body(1, 1)).status() == 200
     expect ann.get("/weeks/2").json_at("term") == "null"
     listed = ann.get("/weeks")
     expect List.filled_by(3, i => listed.json_at("weeks.{i}.term")) == ["2", "null", "1"]
 
     expect lee.post("/weeks", sort_three).int_at("term") == 2
     expect lee.put("/weeks/4", sort_three).int_at("term") == 2
-    expect lee.put("/weeks/4/judging", judging_at(Clock.now() + day * 3)).int_at("term") == 2
+    expect lee.put("/weeks/4/judging", judging_body(Clock.now() + day * 3)).int_at("term") == 2
   })
 }
 
@@ -1359,7 +1371,7 @@ test "a term may be at each of its limits, and its best may be sent as null" {
   with_server(() => {
     lee = log_in("lee")
     name = " " + "é".repeat(59)
-    expect lee.post("/terms", term_of(100_000, 100_051, best: 52, name: name)).text_at("name")
+    expect lee.post("/terms", term_body(100_000, 100_051, best: 52, name: name)).text_at("name")
       == name
     expect lee.post("/terms", `{"name":"x","first_week":1,"last_week":1,"best":null}`).status()
       == 201
@@ -1369,12 +1381,12 @@ test "a term may be at each of its limits, and its best may be sent as null" {
 test "of several terms that claim one week at once, only one gets it" {
   with_server(() => {
     lee = log_in("lee")
-    expect lee.post("/terms", term_of(1, 1)).status() == 201
+    expect lee.post("/terms", term_body(1, 1)).status() == 201
     replies = simulate(only: [], () => tasks.map_index(3, i => {
       if i == 0 {
-        lee.put("/terms/1", term_of(1, 5))
+        lee.put("/terms/1", term_body(1, 5))
       } else {
-        lee.post("/terms", term_of(5, 5 + i))
+        lee.post("/terms", term_body(5, 5 + i))
       }
     }))
 
@@ -1388,7 +1400,7 @@ test "the pages of terms have each term once, with the newest first" {
   with_server(() => {
     lee = log_in("lee")
     for i in 0..count {
-      expect lee.post("/terms", term_of(500 - i, 500 - i)).status() == 201
+      expect lee.post("/terms", term_body(500 - i, 500 - i)).status() == 201
     }
 
     pages = pages_of(lee, "/terms").map(page => {
@@ -1406,21 +1418,21 @@ test "a term's ladder counts each child's best weeks, and the earlier of equal o
   with_server(() => {
     (lee, ann, _, _) = play_three_weeks()
     expect ann.get("/terms/1/ladder").status() == 404
-    expect lee.post("/terms", term_of(1, 3, best: 2)).status() == 201
+    expect lee.post("/terms", term_body(1, 3, best: 2)).status() == 201
     expect rows_of(ann, "/terms/1/ladder")
       == ["1 bo 161 11 150 [1,2]", "2 ann 160 0 160 [1,3]", "3 cy 90 10 80 [2,3]"]
     expect ann.get("/terms/1/ladder").json_at("ladder.2")
       == `{"place":3,"name":"cy","points":90,"from_attacks":10,"from_machines":80,"counted_weeks":[2,3]}`
 
-    expect lee.put("/terms/1", term_of(1, 3, best: 1)).status() == 200
+    expect lee.put("/terms/1", term_body(1, 3, best: 1)).status() == 200
     expect rows_of(ann, "/terms/1/ladder")
       == ["1 bo 81 11 70 [1]", "2 ann 80 0 80 [1]", "2 cy 80 0 80 [3]"]
 
-    expect lee.put("/terms/1", term_of(1, 3)).status() == 200
+    expect lee.put("/terms/1", term_body(1, 3)).status() == 200
     expect rows_of(ann, "/terms/1/ladder")
       == ["1 bo 221 11 210 [1,2,3]", "2 ann 160 0 160 [1,3]", "3 cy 90 10 80 [2,3]"]
 
-    expect lee.post("/terms", term_of(4, 55)).status() == 201
+    expect lee.post("/terms", term_body(4, 55)).status() == 201
     expect rows_of(ann, "/terms/2/ladder") == ["1 ann 0 0 0 []", "1 bo 0 0 0 []", "1 cy 0 0 0 []"]
     expect rows_of(ann, "/ladder") == all_time
   })
@@ -1431,7 +1443,7 @@ test "a term's ladder has the points that an older release saved, in full" {
     lee = log_in("lee")
     expect lee.get("/terms").body == `{"terms":[],"next":null}`
     expect lee.get("/weeks/1").json_at("term") == "null"
-    expect lee.post("/terms", term_of(1, 1)).status() == 201
+    expect lee.post("/terms", term_body(1, 1)).status() == 201
     expect rows_of(lee, "/terms/1/ladder")
       == ["1 cy 109 109 0 [1]", "2 ann 108 108 0 [1]", "3 bo 24 24 0 [1]", "4 di 0 0 0 []"]
   })
@@ -1450,10 +1462,10 @@ fn winners_in(reply: Reply) -> Text {
 test "a term's ladder follows its weeks as they're played, and it ends only once they're judged" {
   with_server(() => {
     (lee, ann, bo, cy) = play_three_weeks()
-    expect lee.post("/terms", term_of(3, 4)).status() == 201
+    expect lee.post("/terms", term_body(3, 4)).status() == 201
     expect conflict_in(end_term(lee, 1)) == "not_judged"
 
-    set_week(lee)
+    set_week(lee, short_plan())
     expect ann.get("/weeks/4").int_at("term") == 1
     no_points: List<Text> = ["1 ann 0 0 0", "1 bo 0 0 0", "1 cy 0 0 0"]
     expect rows_of(ann, "/weeks/4/ladder") == no_points
@@ -1479,7 +1491,7 @@ test "a term's ladder follows its weeks as they're played, and it ends only once
 test "an ended term's ladder is fixed, except that a removed child's name is erased" {
   with_server(() => {
     (lee, _, bo, _) = play_three_weeks()
-    expect lee.post("/terms", term_of(3, 3)).status() == 201
+    expect lee.post("/terms", term_body(3, 3)).status() == 201
     expect winners_in(end_term(lee, 1)) == `["ann","cy"]`
     expect rows_of(bo, "/ladder") == all_time
 
@@ -1487,9 +1499,9 @@ test "an ended term's ladder is fixed, except that a removed child's name is era
     for name in ["ann", "di"] { _ = enroll(lee, name) }
     power_loss()
     start([])
-    expect conflict_in(lee.put("/terms/1", term_of(3, 3))) == "term_ended"
+    expect conflict_in(lee.put("/terms/1", term_body(3, 3))) == "term_ended"
     expect conflict_in(end_term(lee, 1)) == "term_ended"
-    expect conflict_in(lee.post("/terms", term_of(3, 4))) == "overlaps"
+    expect conflict_in(lee.post("/terms", term_body(3, 4))) == "overlaps"
 
     expect rows_of(bo, "/terms/1/ladder")
       == ["1 null 80 0 80 [3]", "1 cy 80 0 80 [3]", "3 bo 60 0 60 [3]"]
@@ -1503,13 +1515,13 @@ test "an ended term's ladder is fixed, except that a removed child's name is era
 test "a child who's removed before a term ends isn't on its ladder, and nobody wins with 0" {
   with_server(() => {
     (lee, ann, _, _) = play_three_weeks()
-    expect lee.post("/terms", term_of(1, 2)).status() == 201
+    expect lee.post("/terms", term_body(1, 2)).status() == 201
     expect lee.delete("/children/bo").status() == 204
     expect winners_in(end_term(lee, 1)) == `["ann"]`
     expect rows_of(ann, "/terms/1/ladder") == ["1 ann 80 0 80 [1]", "2 cy 10 10 0 [2]"]
 
-    expect lee.post("/terms", term_of(4, 4)).status() == 201
-    set_week(lee)
+    expect lee.post("/terms", term_body(4, 4)).status() == 201
+    set_week(lee, short_plan())
     for phase in ["attacking", "judged"] { an_hour_on(lee, 4, phase) }
     expect winners_in(end_term(lee, 2)) == "[]"
     expect rows_of(ann, "/terms/2/ladder") == ["1 ann 0 0 0 []", "1 cy 0 0 0 []"]
@@ -1521,7 +1533,7 @@ test "an ending that's sent again with its idempotency key doesn't name a remove
   with_server(() => {
     (lee, _, _, _) = play_three_weeks()
     for week in [3, 2] {
-      expect lee.post("/terms", term_of(week, week)).status() == 201
+      expect lee.post("/terms", term_body(week, week)).status() == 201
     }
 
     keyed = lee.with_header("idempotency-key", "a new key")
@@ -1538,9 +1550,9 @@ test "an ending that's sent again with its idempotency key doesn't name a remove
 test "a term that's ended, changed and loses its winner all at once ends as it stood" {
   with_server(() => {
     (lee, ann, _, _) = play_three_weeks()
-    expect lee.post("/terms", term_of(1, 1)).status() == 201
+    expect lee.post("/terms", term_body(1, 1)).status() == 201
     replies = simulate(only: [], () => tasks.map_index(4, i => match i {
-      0 => lee.put("/terms/1", term_of(2, 2))
+      0 => lee.put("/terms/1", term_body(2, 2))
       1 => lee.delete("/children/bo")
       else => end_term(lee, 1)
     }))
@@ -1562,7 +1574,7 @@ test "a term that's ended, changed and loses its winner all at once ends as it s
 test "whatever fails as a term ends, an ending that was acknowledged holds" {
   with_server(() => {
     (lee, ann, _, _) = play_three_weeks()
-    expect lee.post("/terms", term_of(1, 3, best: 2)).status() == 201
+    expect lee.post("/terms", term_body(1, 3, best: 2)).status() == 201
     standing = ann.get("/terms/1/ladder").body
     reply = simulate(() => end_term(lee, 1))
     retry = end_term(lee, 1)
@@ -1638,7 +1650,7 @@ test "whichever save fails for whichever fault, /healthz gets 503 until it's men
     wait(2s)
     match saver {
       :child => expect attack(bo, "ann", [3, 2, 1]).status() >= 500
-      :leader => expect lee.post("/terms", term_of(1, 1)).status() >= 500
+      :leader => expect lee.post("/terms", term_body(1, 1)).status() >= 500
       :login => expect try_log_in("bo", "bo password").status() >= 500
       :sessions => {
         since = checkpoint()
@@ -1759,7 +1771,7 @@ test "whenever a removal is cut short, a child and their unfinished machines go 
   (delay, loses_power) = (each(0ms, 500ms, 1500ms, 2500ms, 3500ms), each(false, true))
   with_server(() => {
     (lee, ann, bo) = start_week()
-    expect lee.post("/weeks", sort_three).status() == 201
+    set_week(lee, sort_three)
     expect bo.put("/weeks/2/my-machine", sound).status() == 200
 
     set_disk_fault(:slow(1s), optional: true)  // With no delay, nothing reaches the disk.
@@ -1809,7 +1821,7 @@ test "whatever a child sends, the store gains only their machine and their defea
   with_server(() => {
     (lee, _, bo) = start_week()
     close_building(bo)
-    expect lee.post("/weeks", sort_three.replace("03-03", "03-05")).status() == 201
+    set_week(lee, plan(closes_at: friday))
     before = stored_rows().size
     for i, move in moves { make_move(bo, move, "key number {i}") }
 
@@ -1819,25 +1831,12 @@ test "whatever a child sends, the store gains only their machine and their defea
   })
 }
 
-// Starts a week in which each of these children builds a broken machine, and returns its path.
-fn short_week(
-  lee: TestClient,
-  builders: [TestClient],
-  building: Duration,
-  attacking: Duration,
-) -> Text {
-  plan = json
-    .object()
-    .object("job", json.object().put("tracks", 3).put("goal", "sort"))
-    .put("closes_at", Clock.now() + building)
-    .put("judging_at", Clock.now() + building + attacking)
-  path = "/weeks/{lee.post("/weeks", plan.finish()).int_at("week")}"
-  expect lee.put(path, plan.finish()).status() == 200
-  for builder in builders {
-    expect builder.put("{path}/my-machine", broken).status() == 200
-  }
-
-  path
+// Sets a week and changes it, has each builder hand in a broken machine, and returns its path.
+fn week_with_machines(lee: TestClient, builders: [TestClient], body: Str) -> Text {
+  week = lee.post("/weeks", body).int_at("week")
+  expect lee.put("/weeks/{week}", body).status() == 200
+  for builder in builders { hand_in(builder, week, broken) }
+  "/weeks/{week}"
 }
 
 // Two children, with a week in each phase. A spare leader changes their password, since that would
@@ -1847,17 +1846,17 @@ fn set_up_club(name: Str) -> Customer {
   spare = as_user("{name}3").with_login(change_password(add_leader("{name}3"), password, password))
   lee = log_in("lee")
   (child, rival) = (enroll(lee, name), enroll(lee, "{name}2"))
-  _ = short_week(lee, [child, rival], 2s, 1s)
-  attacking = short_week(lee, [child, rival], 2s, day)
-  _ = short_week(lee, [child, rival], day, day)
+  _ = week_with_machines(lee, [child, rival], short_plan(2s, 1s))
+  attacking = week_with_machines(lee, [child, rival], short_plan(2s, day))
+  _ = week_with_machines(lee, [child, rival], short_plan(day, day))
   wait(5s)
-  expect lee.put("{attacking}/judging", judging_at(Clock.now() + day)).status() == 200
+  expect lee.put("{attacking}/judging", judging_body(Clock.now() + day)).status() == 200
   expect rival.post("{attacking}/machines/{name}/attacks", order([3, 2, 1])).status() == 200
   expect rival.post("{attacking}/machines/{name}/replay", order([3, 2, 1])).status() == 200
   number = lee.get("/weeks").int_at("weeks.0.week")
-  term = "/terms/{lee.post("/terms", term_of(number - 1, number)).int_at("term")}"
-  expect lee.put(term, term_of(number - 1, number, best: 1)).status() == 200
-  judged = lee.post("/terms", term_of(number - 2, number - 2)).int_at("term")
+  term = "/terms/{lee.post("/terms", term_body(number - 1, number)).int_at("term")}"
+  expect lee.put(term, term_body(number - 1, number, best: 1)).status() == 200
+  judged = lee.post("/terms", term_body(number - 2, number - 2)).int_at("term")
   expect end_term(lee, judged).status() == 200
   Customer {
     people: [child, rival],
