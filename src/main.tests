@@ -98,21 +98,21 @@ fn start_week() -> (TestClient, TestClient, TestClient) {
   lee = log_in("lee")
   (ann, bo) = (enroll(lee, "ann"), enroll(lee, "bo"))
   set_week(lee, sort_three)
-  expect ann.put("/weeks/1/my-machine", broken).status() == 200
-  expect bo.put("/weeks/1/my-machine", sound).status() == 200
+  hand_in(ann, 1, broken)
+  hand_in(bo, 1, sound)
   (lee, ann, bo)
 }
 
 fn order(marbles: [Int]) -> Text { json.object().put("marbles", marbles).finish() }
 
-fn attack(client: TestClient, builder: Str, marbles: [Int]) -> Reply {
-  client.post("/weeks/1/machines/{builder}/attacks", order(marbles))
+fn attack(client: TestClient, builder: Str, marbles: [Int], week: Int = 1) -> Reply {
+  client.post("/weeks/{week}/machines/{builder}/attacks", order(marbles))
 }
 
-// Moves the clock on, and waits for week 1 to reach this phase.
-fn skip_to(phase: Str, by: Duration, client: TestClient) {
+// Moves the clock on, and waits for the week to reach this phase.
+fn skip_to(phase: Str, by: Duration, client: TestClient, week: Int = 1) {
   move_clock(by)
-  expect becomes_true(10s, () => client.get("/weeks/1").text_at("phase") == phase)
+  expect becomes_true(10s, () => client.get("/weeks/{week}").text_at("phase") == phase)
 }
 
 fn close_building(client: TestClient) { skip_to("attacking", day * 2, client) }
@@ -173,7 +173,7 @@ test "a child whose name looks like an email address is treated like any other" 
   with_server(() => {
     (lee, _, bo) = start_week()
     child = enroll(lee, name)
-    expect child.put("/weeks/1/my-machine", broken).status() == 200
+    hand_in(child, 1, broken)
     expect child.post("/weeks/1/machines/{name}/replay", order([3, 2, 1])).status() == 200
 
     close_building(bo)
@@ -188,8 +188,10 @@ test "a child whose name looks like an email address is treated like any other" 
 
 // ## Leaders
 
-fn try_log_in(name: Str, password: Str) -> Reply {
-  anonymous().post("/login", json.object().put("name", name).put("password", password).finish())
+fn try_log_in(name: Str, password: Str, from: Str? = none) -> Reply {
+  var stranger = anonymous()
+  if from is some(address) { stranger = stranger.with_header("x-forwarded-for", address) }
+  stranger.post("/login", json.object().put("name", name).put("password", password).finish())
 }
 
 fn change_password(client: TestClient, from: Str, to: Str) -> Reply {
@@ -281,11 +283,6 @@ test "of two changes of password at once, one wins, and no login with the old on
   })
 }
 
-fn log_in_from(address: Str, name: Str, password: Str) -> Reply {
-  body = json.object().put("name", name).put("password", password).finish()
-  anonymous().with_header("x-forwarded-for", address).post("/login", body)
-}
-
 test "guessing can keep a leader from logging in, but there are three ways round it" {
   (school, home) = ("203.0.113.5", "198.51.100.7")
   with_server(() => {
@@ -295,16 +292,16 @@ test "guessing can keep a leader from logging in, but there are three ways round
     _ = tasks.all(
       () => tasks.map_index(3, _ => {
         while Clock.now() < stops_at {
-          _ = log_in_from(school, "lee", "guess {Clock.now()}")
+          _ = try_log_in("lee", "guess {Clock.now()}", from: school)
           wait(1s)
         }
       }),
       () => {
         wait(4m)
-        expect log_in_from(school, "lee", "lee password").status() == 429
+        expect try_log_in("lee", "lee password", from: school).status() == 429
         expect lee.with_header("x-forwarded-for", school).get("/children").status() == 200
-        expect log_in_from(home, "lee", "lee password").status() == 200
-        expect log_in_from(school, "kim", "kim password").status() == 200
+        expect try_log_in("lee", "lee password", from: home).status() == 200
+        expect try_log_in("kim", "kim password", from: school).status() == 200
         expect Clock.now() < stops_at
       },
     )
@@ -535,10 +532,6 @@ fn move_judging(client: TestClient, from_now: Duration) -> Reply {
   client.put("/weeks/1/judging", judging_body(Clock.now() + from_now))
 }
 
-fn has_ended(reply: Reply) -> Bool {
-  reply.status() == 409 and reply.text_at("error") == "attacks_ended"
-}
-
 test "a judging that's a year away can be brought forward, and then never moved again" {
   with_server(() => {
     (lee, _, bo) = start_week()
@@ -555,10 +548,12 @@ test "a judging that's a year away can be brought forward, and then never moved 
     wait(5s)
     results = bo.get("/weeks/1/results")
     expect results.status() == 200
-    expect has_ended(attack(bo, "ann", [2, 3, 1])) and has_ended(move_judging(lee, 1h))
+    expect conflict_in(attack(bo, "ann", [2, 3, 1])) == "attacks_ended"
+    expect conflict_in(move_judging(lee, 1h)) == "attacks_ended"
 
     move_clock(-1h)
-    expect has_ended(move_judging(lee, day)) and has_ended(attack(bo, "ann", [2, 3, 1]))
+    expect conflict_in(move_judging(lee, day)) == "attacks_ended"
+    expect conflict_in(attack(bo, "ann", [2, 3, 1])) == "attacks_ended"
     expect bo.get("/weeks/1/results").body == results.body
   })
 }
@@ -576,9 +571,8 @@ test "a judging that's put off waits for its new time, even after a restart" {
 
     wait(5s)
     expect scored(attack(bo, "ann", [3, 2, 1])) == "defeated 10"
-    (results, machine) = (bo.get("/weeks/1/results"), bo.put("/weeks/1/my-machine", sound))
-    expect results.status() == 409 and results.text_at("error") == "not_judged"
-    expect machine.status() == 409 and machine.text_at("error") == "building_closed"
+    expect conflict_in(bo.get("/weeks/1/results")) == "not_judged"
+    expect conflict_in(bo.put("/weeks/1/my-machine", sound)) == "building_closed"
     skip_to("judged", 1h, bo)
   })
 }
@@ -620,7 +614,7 @@ test "a move at the last moment either puts the judging off or is refused" {
     wait(delay)
     expect bo.get("/weeks/1/results").text_at("error") == "not_judged"
     moved = move_judging(lee, 1h)
-    expect if is_in_time { moved.status() == 200 } else { has_ended(moved) }
+    expect if is_in_time { moved.status() == 200 } else { conflict_in(moved) == "attacks_ended" }
 
     wait(10s)
     expect bo.get("/weeks/1").text_at("phase") == if is_in_time { "attacking" } else { "judged" }
@@ -674,7 +668,7 @@ test "a machine can be replaced or withdrawn, and one with a bad gate is refused
     }
 
     expect ann.put("/weeks/2/my-machine", sound).status() == 404
-    expect ann.put("/weeks/1/my-machine", `{"gates":[]}`).int_at("depth") == 0
+    expect ann.put("/weeks/1/my-machine", no_gates).int_at("depth") == 0
     expect ann.delete("/weeks/1/my-machine").status() == 204
     expect ann.delete("/weeks/1/my-machine").status() == 404
     expect ann.get("/weeks/1/machines/ann").status() == 404
@@ -693,7 +687,7 @@ test "a removed child's machine is withdrawn while building is open" {
 test "a child who's removed while building is open takes no rank, even if the server then stops" {
   with_server(() => {
     (lee, ann, _) = start_week()
-    expect ann.put("/weeks/1/my-machine", longer_with_wide_gate).status() == 200
+    hand_in(ann, 1, longer_with_wide_gate)
 
     // On a slow disk, whatever is left until after the reply isn't saved before the power fails.
     set_disk_fault(:slow(1s))
@@ -765,14 +759,14 @@ test "a child can defeat one machine in ten ways, for 19 points" {
     lee = log_in("lee")
     (ann, bo, cy) = (enroll(lee, "ann"), enroll(lee, "bo"), enroll(lee, "cy"))
     set_week(lee, plan(tracks: 4))
-    expect ann.put("/weeks/1/my-machine", `{"gates":[]}`).status() == 200
+    hand_in(ann, 1, no_gates)
     close_building(lee)
     for i, marbles in orders {
       expect scored(attack(bo, "ann", marbles)) == if i == 0 { "defeated 10" } else { "defeated 1" }
     }
 
     eleventh = attack(bo, "ann", [4, 3, 2, 1])
-    expect eleventh.status() == 409 and eleventh.text_at("error") == "enough"
+    expect conflict_in(eleventh) == "enough"
     expect eleventh.text_at("message").contains(" 10 ways")
     expect bo.get(defeats_of_ann).int_at("defeats.size") == 10
 
@@ -790,8 +784,7 @@ test "defeats past ten that an older release saved all stay, but get no more" {
     expect defeats_on(pages_of(bo, defeats_of_ann)) == sent_by("bo", 15).sorted()
     expect ladder_of(bo) == ladder
 
-    sixteenth = attack(bo, "ann", unsorted(15))
-    expect sixteenth.status() == 409 and sixteenth.text_at("error") == "enough"
+    expect conflict_in(attack(bo, "ann", unsorted(15))) == "enough"
     expect scored(attack(bo, "ann", unsorted(14))) == "repeat 0"
 
     skip_to("judged", day * 6, bo)
@@ -987,8 +980,8 @@ test "the pages of defeats have each one that the caller may see, once" {
 test "sound machines are ranked, and each failure comes with an order that shows it" {
   with_server(() => {
     (lee, ann, _) = start_week()
-    _ = enroll(lee, "cy").put("/weeks/1/my-machine", sound)
-    _ = enroll(lee, "di").put("/weeks/1/my-machine", longer_with_wide_gate)
+    hand_in(enroll(lee, "cy"), 1, sound)
+    hand_in(enroll(lee, "di"), 1, longer_with_wide_gate)
     close_building(ann)
     expect ann.get("/weeks/1/results").text_at("error") == "not_judged"
 
@@ -1045,12 +1038,9 @@ test "the ladder adds up attacks and machines over the weeks, and ties share a p
 
     reach_weekend(ann)
     set_week(lee, plan(closes_at: "2027-03-08T09:00:00Z"))
-    for builder in [ann, cy] { _ = builder.put("/weeks/2/my-machine", broken) }
-    move_clock(day * 2)
-    expect becomes_true(10s, () => ann.get("/weeks/2").text_at("phase") == "attacking")
-    for builder in ["ann", "cy"] {
-      _ = bo.post("/weeks/2/machines/{builder}/attacks", order([3, 2, 1]))
-    }
+    for builder in [ann, cy] { hand_in(builder, 2, broken) }
+    skip_to("attacking", day * 2, ann, week: 2)
+    for builder in ["ann", "cy"] { _ = attack(bo, builder, [3, 2, 1], week: 2) }
 
     expect lee.delete("/children/ann").status() == 204
     kill()
@@ -1066,16 +1056,6 @@ fn hand_in(child: TestClient, week: Int, design: Str) {
   expect child.put("/weeks/{week}/my-machine", design).status() == 200
 }
 
-fn beat(child: TestClient, week: Int, builder: Str, marbles: [Int]) {
-  reply = child.post("/weeks/{week}/machines/{builder}/attacks", order(marbles))
-  expect reply.text_at("outcome") == "defeated"
-}
-
-fn an_hour_on(client: TestClient, week: Int, phase: Str) {
-  move_clock(1h)
-  expect becomes_true(10s, () => client.get("/weeks/{week}").text_at("phase") == phase)
-}
-
 // Plays and judges three weeks, and returns the leader, Ann, Bo and Cy.
 fn play_three_weeks() -> (TestClient, TestClient, TestClient, TestClient) {
   lee = log_in("lee")
@@ -1085,11 +1065,11 @@ fn play_three_weeks() -> (TestClient, TestClient, TestClient, TestClient) {
   for (child, design) in [(ann, no_gates), (bo, longer)] { hand_in(child, 2, design) }
   for (child, design) in [(ann, sound), (bo, longer), (cy, sound)] { hand_in(child, 3, design) }
 
-  an_hour_on(lee, 3, "attacking")
-  beat(bo, 1, "cy", [3, 2, 1])
-  beat(bo, 1, "cy", [2, 1, 3])
-  beat(cy, 2, "ann", [3, 2, 1])
-  an_hour_on(lee, 3, "judged")
+  skip_to("attacking", 1h, lee, week: 3)
+  expect scored(attack(bo, "cy", [3, 2, 1])) == "defeated 10"
+  expect scored(attack(bo, "cy", [2, 1, 3])) == "defeated 1"
+  expect scored(attack(cy, "ann", [3, 2, 1], week: 2)) == "defeated 10"
+  skip_to("judged", 1h, lee, week: 3)
   (lee, ann, bo, cy)
 }
 
@@ -1130,9 +1110,12 @@ test "a child's weekly ladders add up to their all-time points" {
       hand_in(child, 2, design)
     }
 
-    an_hour_on(lee, 2, "attacking")
-    for child in [cy, di] { beat(child, 2, "ann", [3, 2, 1]) }
-    an_hour_on(lee, 2, "judged")
+    skip_to("attacking", 1h, lee, week: 2)
+    for child in [cy, di] {
+      expect scored(attack(child, "ann", [3, 2, 1], week: 2)) == "defeated 10"
+    }
+
+    skip_to("judged", 1h, lee, week: 2)
 
     var totals = Map<Text, Int>()
     for (path, sign) in [("/weeks/1/ladder", 1), ("/weeks/2/ladder", 1), ("/ladder", -1)] {
@@ -1169,15 +1152,15 @@ test "the list of machines shows how each has fared, from building until after t
     expect machines_of(ann) == ["ann 0 0 null"]
     expect machines_of(lee) == ["ann 0 0 null", "bo 0 0 null", "cy 0 0 null"]
 
-    an_hour_on(lee, 1, "attacking")
-    beat(bo, 1, "ann", [30, 20, 10])
-    beat(bo, 1, "ann", [9, 10, 8])
+    skip_to("attacking", 1h, lee)
+    expect scored(attack(bo, "ann", [30, 20, 10])) == "defeated 10"
+    expect scored(attack(bo, "ann", [9, 10, 8])) == "defeated 1"
     expect scored(attack(bo, "ann", [3, 2, 1])) == "repeat 0"
     expect scored(attack(bo, "ann", [1, 2, 3])) == "survived 0"
     expect machines_of(bo) == ["ann 2 11 [9,10,8]", "bo 0 0 null", "cy 0 0 null"]
 
-    beat(cy, 1, "ann", [9, 2, 5])
-    beat(ann, 1, "cy", [2, 3, 1])
+    expect scored(attack(cy, "ann", [9, 2, 5])) == "defeated 10"
+    expect scored(attack(ann, "cy", [2, 3, 1])) == "defeated 10"
     expect machines_of(lee) == ["ann 0 0 [9,2,5]", "bo 0 0 null", "cy 0 0 [2,3,1]"]
     replay = lee.post("/weeks/1/machines/cy/replay", order([2, 3, 1]))
     expect replay.json_at("end") == "[2,1,3]" and replay.json_at("mistake") != "null"
@@ -1186,7 +1169,7 @@ test "the list of machines shows how each has fared, from building until after t
     expect machines_of(bo) == ["ann 2 11 [9,10,8]", "bo 0 0 null", "cy 0 0 null"]
     expect machines_of(ann) == ["ann 0 0 null", "bo 0 0 null", "cy 1 10 [2,3,1]"]
 
-    an_hour_on(lee, 1, "judged")
+    skip_to("judged", 1h, lee)
     kill()
     start([])
     expect machines_of(bo) == ["ann 2 11 [9,2,5]", "bo 0 0 null", "cy 0 0 [2,3,1]"]
@@ -1197,8 +1180,8 @@ test "the list of machines shows how each has fared, from building until after t
 
     set_week(lee, short_plan())
     hand_in(ann, 2, no_gates)
-    an_hour_on(lee, 2, "attacking")
-    an_hour_on(lee, 2, "judged")
+    skip_to("attacking", 1h, lee, week: 2)
+    skip_to("judged", 1h, lee, week: 2)
     expect bo.get("/weeks/2/results").text_at("unsound.0.builder") == "ann"
     expect machines_of(bo, week: 2) == ["ann 0 0 null"]
     expect bo.get("/weeks/9/machines").status() == 404
@@ -1239,10 +1222,11 @@ test "each caller's list of machines agrees with their lists of defeats" {
   with_old_data(() => {
     (lee, ann, bo, cy, di) = resume_old_week()
     ed = enroll(lee, "ed")
-    beat(ed, 1, "ann", [0, 0, 0, Int.max_value(), 0])
-    beat(ed, 1, "bo", [0, 0, 0, 1, 0])
+    expect scored(attack(ed, "ann", [0, 0, 0, Int.max_value(), 0])) == "defeated 10"
+    expect scored(attack(ed, "bo", [0, 0, 0, 1, 0])) == "defeated 10"
     expect lee.delete("/children/ed").status() == 204
-    for marbles in [[0, 0, 0, 100, 7], [0, 0, 0, 20, 0]] { beat(di, 1, "ann", marbles) }
+    expect scored(attack(di, "ann", [0, 0, 0, 100, 7])) == "defeated 10"
+    expect scored(attack(di, "ann", [0, 0, 0, 20, 0])) == "defeated 1"
     defeat_many(cy, "bo", 10)
     expect attack(cy, "bo", [0, 0, 0, 1, 0]).text_at("error") == "enough"
     if is_judged { skip_to("judged", day * 6, lee) }
@@ -1259,15 +1243,16 @@ test "a list that's read during attacks has all of each defeat or none of it" {
     (lee, _, bo) = start_week()
     cy = enroll(lee, "cy")
     close_building(bo)
-    (_, _, during) = simulate(
+    (bos, cys, during) = simulate(
       only: [],
       () => tasks.all(
-        () => beat(bo, 1, "ann", [3, 2, 1]),
-        () => beat(cy, 1, "ann", [2, 3, 1]),
+        () => attack(bo, "ann", [3, 2, 1]),
+        () => attack(cy, "ann", [2, 3, 1]),
         () => machines_of(bo)[0],
       ),
     )
 
+    expect scored(bos) == "defeated 10" and scored(cys) == "defeated 10"
     expect during == "ann 0 0 null" or during == "ann 1 10 [3,2,1]"
     expect machines_of(bo)[0] == "ann 1 10 [3,2,1]" and machines_of(lee)[0] == "ann 0 0 [2,3,1]"
   })
@@ -1472,13 +1457,13 @@ test "a term's ladder follows its weeks as they're played, and it ends only once
     hand_in(bo, 4, no_gates)
     expect rows_of(ann, "/weeks/4/ladder") == no_points
 
-    an_hour_on(lee, 4, "attacking")
-    beat(cy, 4, "bo", [3, 2, 1])
+    skip_to("attacking", 1h, lee, week: 4)
+    expect scored(attack(cy, "bo", [3, 2, 1], week: 4)) == "defeated 10"
     expect rows_of(ann, "/weeks/4/ladder")[0] == "1 cy 10 10 0"
     expect rows_of(ann, "/terms/1/ladder")[0] == "1 cy 90 10 80 [3,4]"
     expect conflict_in(end_term(lee, 1)) == "not_judged"
 
-    an_hour_on(lee, 4, "judged")
+    skip_to("judged", 1h, lee, week: 4)
     expect end_term(cy, 1).status() == 403 and end_term(lee, 2).status() == 404
     open = ann.get("/terms/1")
     expect open.json_at("ended") == "false" and open.json_at("winners") == "[]"
@@ -1522,7 +1507,7 @@ test "a child who's removed before a term ends isn't on its ladder, and nobody w
 
     expect lee.post("/terms", term_body(4, 4)).status() == 201
     set_week(lee, short_plan())
-    for phase in ["attacking", "judged"] { an_hour_on(lee, 4, phase) }
+    for phase in ["attacking", "judged"] { skip_to(phase, 1h, lee, week: 4) }
     expect winners_in(end_term(lee, 2)) == "[]"
     expect rows_of(ann, "/terms/2/ladder") == ["1 ann 0 0 0 []", "1 cy 0 0 0 []"]
   })
@@ -1772,7 +1757,7 @@ test "whenever a removal is cut short, a child and their unfinished machines go 
   with_server(() => {
     (lee, ann, bo) = start_week()
     set_week(lee, sort_three)
-    expect bo.put("/weeks/2/my-machine", sound).status() == 200
+    hand_in(bo, 2, sound)
 
     set_disk_fault(:slow(1s), optional: true)  // With no delay, nothing reaches the disk.
     (reply, _) = tasks.all(
