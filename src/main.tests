@@ -773,14 +773,14 @@ test "a child can defeat one machine in ten ways, for 19 points" {
     expect scored(attack(bo, "ann", [10, 20, 40, 30])) == "repeat 0"
     expect scored(attack(bo, "ann", [1, 2, 3, 4])) == "survived 0"
     expect scored(attack(cy, "ann", [4, 3, 2, 1])) == "defeated 10"
-    expect ladder_of(bo) == ["1. bo 19", "2. cy 10", "3. ann 0"]
+    expect ladder_of(bo) == ["1 bo 19 19 0", "2 cy 10 10 0", "3 ann 0 0 0"]
   })
 }
 
 test "defeats past ten that an older release saved all stay, but get no more" {
   with_old_data(() => {
     (_, _, bo, _, _) = resume_old_week()
-    ladder: List<Text> = ["1. cy 109", "2. ann 108", "3. bo 24", "4. di 0"]
+    ladder: List<Text> = ["1 cy 109 109 0", "2 ann 108 108 0", "3 bo 24 24 0", "4 di 0 0 0"]
     expect defeats_on(pages_of(bo, defeats_of_ann)) == sent_by("bo", 15).sorted()
     expect ladder_of(bo) == ladder
 
@@ -799,7 +799,7 @@ test "when several new orders are sent at once, only one is the tenth" {
     defeat_many(di, "ann", 9)
     replies = simulate(only: [], () => tasks.map_index(3, i => attack(di, "ann", unsorted(9 + i))))
     expect replies.map(reply => reply.status()).sorted() == [200, 409, 409]
-    expect ladder_of(di).has("4. di 19")
+    expect ladder_of(di).has("4 di 19 19 0")
   })
 }
 
@@ -1020,21 +1020,13 @@ test "a server that was down all week judges as soon as it's back" {
 
 // ## The ladder
 
-fn ladder_of(client: TestClient) -> List<Text> {
-  reply = client.get("/ladder")
-  List.filled_by(reply.int_at("ladder.size"), i => {
-    rung = "ladder.{i}"
-    "{reply.int_at("{rung}.place")}. {reply.text_at("{rung}.name")} {reply.int_at("{rung}.points")}"
-  })
-}
-
 test "the ladder adds up attacks and machines over the weeks, and ties share a place" {
   with_server(() => {
     (lee, ann, bo) = start_week()
     cy = enroll(lee, "cy")
     close_building(ann)
     for attacker in [bo, cy, cy] { _ = attack(attacker, "ann", [3, 2, 1]) }
-    expect ladder_of(ann) == ["1. bo 10", "1. cy 10", "3. ann 0"]
+    expect ladder_of(ann) == ["1 bo 10 10 0", "1 cy 10 10 0", "3 ann 0 0 0"]
 
     reach_weekend(ann)
     set_week(lee, plan(closes_at: "2027-03-08T09:00:00Z"))
@@ -1045,8 +1037,9 @@ test "the ladder adds up attacks and machines over the weeks, and ties share a p
     expect lee.delete("/children/ann").status() == 204
     kill()
     start([])
-    expect ladder_of(bo) == ["1. bo 110", "2. cy 10"]
-    expect bo.get("/ladder").int_at("ladder.0.from_machines") == 80
+    expect ladder_of(bo) == ["1 bo 110 30 80", "2 cy 10 10 0"]
+    expect bo.get("/ladder").json_at("ladder.0")
+      == `{"place":1,"name":"bo","points":110,"from_attacks":30,"from_machines":80}`
   })
 }
 
@@ -1073,8 +1066,9 @@ fn play_three_weeks() -> (TestClient, TestClient, TestClient, TestClient) {
   (lee, ann, bo, cy)
 }
 
-// Each row of the ladder at `path` is the values of its fields, in order.
-fn rows_of(client: TestClient, path: Str) -> List<Text> {
+// Each row is a child's place, name, points, points from attacks and points from machines. A term's
+// rows end with their counted weeks.
+fn ladder_of(client: TestClient, path: Str = "/ladder") -> List<Text> {
   rows = json.parse(client.get(path).body).at("ladder").items()
   rows.map(row => row.entries().map(field => field.value.json().replace(`"`, "")).join(" "))
 }
@@ -1084,10 +1078,10 @@ const all_time: List<Text> = ["1 bo 221 11 210", "2 ann 160 0 160", "3 cy 90 10 
 test "a week's ladder has only that week's points" {
   with_server(() => {
     (lee, ann, _, _) = play_three_weeks()
-    expect rows_of(ann, "/weeks/1/ladder") == ["1 bo 81 11 70", "2 ann 80 0 80", "3 cy 0 0 0"]
-    expect rows_of(ann, "/weeks/2/ladder") == ["1 bo 80 0 80", "2 cy 10 10 0", "3 ann 0 0 0"]
-    expect rows_of(lee, "/weeks/3/ladder") == ["1 ann 80 0 80", "1 cy 80 0 80", "3 bo 60 0 60"]
-    expect rows_of(ann, "/ladder") == all_time
+    expect ladder_of(ann, "/weeks/1/ladder") == ["1 bo 81 11 70", "2 ann 80 0 80", "3 cy 0 0 0"]
+    expect ladder_of(ann, "/weeks/2/ladder") == ["1 bo 80 0 80", "2 cy 10 10 0", "3 ann 0 0 0"]
+    expect ladder_of(lee, "/weeks/3/ladder") == ["1 ann 80 0 80", "1 cy 80 0 80", "3 bo 60 0 60"]
+    expect ladder_of(ann) == all_time
     expect ann.get("/weeks/1/ladder").json_at("ladder.0")
       == `{"place":1,"name":"bo","points":81,"from_attacks":11,"from_machines":70}`
     for week in [9, 0, -1] { expect ann.get("/weeks/{week}/ladder").status() == 404 }
@@ -1096,7 +1090,7 @@ test "a week's ladder has only that week's points" {
 
 test "a week's ladder has the points that an older release saved, in full" {
   with_old_data(() => {
-    expect rows_of(log_in("lee"), "/weeks/1/ladder")
+    expect ladder_of(log_in("lee"), "/weeks/1/ladder")
       == ["1 cy 109 109 0", "2 ann 108 108 0", "3 bo 24 24 0", "4 di 0 0 0"]
   })
 }
@@ -1404,22 +1398,22 @@ test "a term's ladder counts each child's best weeks, and the earlier of equal o
     (lee, ann, _, _) = play_three_weeks()
     expect ann.get("/terms/1/ladder").status() == 404
     expect lee.post("/terms", term_body(1, 3, best: 2)).status() == 201
-    expect rows_of(ann, "/terms/1/ladder")
+    expect ladder_of(ann, "/terms/1/ladder")
       == ["1 bo 161 11 150 [1,2]", "2 ann 160 0 160 [1,3]", "3 cy 90 10 80 [2,3]"]
     expect ann.get("/terms/1/ladder").json_at("ladder.2")
       == `{"place":3,"name":"cy","points":90,"from_attacks":10,"from_machines":80,"counted_weeks":[2,3]}`
 
     expect lee.put("/terms/1", term_body(1, 3, best: 1)).status() == 200
-    expect rows_of(ann, "/terms/1/ladder")
+    expect ladder_of(ann, "/terms/1/ladder")
       == ["1 bo 81 11 70 [1]", "2 ann 80 0 80 [1]", "2 cy 80 0 80 [3]"]
 
     expect lee.put("/terms/1", term_body(1, 3)).status() == 200
-    expect rows_of(ann, "/terms/1/ladder")
+    expect ladder_of(ann, "/terms/1/ladder")
       == ["1 bo 221 11 210 [1,2,3]", "2 ann 160 0 160 [1,3]", "3 cy 90 10 80 [2,3]"]
 
     expect lee.post("/terms", term_body(4, 55)).status() == 201
-    expect rows_of(ann, "/terms/2/ladder") == ["1 ann 0 0 0 []", "1 bo 0 0 0 []", "1 cy 0 0 0 []"]
-    expect rows_of(ann, "/ladder") == all_time
+    expect ladder_of(ann, "/terms/2/ladder") == ["1 ann 0 0 0 []", "1 bo 0 0 0 []", "1 cy 0 0 0 []"]
+    expect ladder_of(ann) == all_time
   })
 }
 
@@ -1429,7 +1423,7 @@ test "a term's ladder has the points that an older release saved, in full" {
     expect lee.get("/terms").body == `{"terms":[],"next":null}`
     expect lee.get("/weeks/1").json_at("term") == "null"
     expect lee.post("/terms", term_body(1, 1)).status() == 201
-    expect rows_of(lee, "/terms/1/ladder")
+    expect ladder_of(lee, "/terms/1/ladder")
       == ["1 cy 109 109 0 [1]", "2 ann 108 108 0 [1]", "3 bo 24 24 0 [1]", "4 di 0 0 0 []"]
   })
 }
@@ -1453,14 +1447,14 @@ test "a term's ladder follows its weeks as they're played, and it ends only once
     set_week(lee, short_plan())
     expect ann.get("/weeks/4").int_at("term") == 1
     no_points: List<Text> = ["1 ann 0 0 0", "1 bo 0 0 0", "1 cy 0 0 0"]
-    expect rows_of(ann, "/weeks/4/ladder") == no_points
+    expect ladder_of(ann, "/weeks/4/ladder") == no_points
     hand_in(bo, 4, no_gates)
-    expect rows_of(ann, "/weeks/4/ladder") == no_points
+    expect ladder_of(ann, "/weeks/4/ladder") == no_points
 
     skip_to("attacking", 1h, lee, week: 4)
     expect scored(attack(cy, "bo", [3, 2, 1], week: 4)) == "defeated 10"
-    expect rows_of(ann, "/weeks/4/ladder")[0] == "1 cy 10 10 0"
-    expect rows_of(ann, "/terms/1/ladder")[0] == "1 cy 90 10 80 [3,4]"
+    expect ladder_of(ann, "/weeks/4/ladder")[0] == "1 cy 10 10 0"
+    expect ladder_of(ann, "/terms/1/ladder")[0] == "1 cy 90 10 80 [3,4]"
     expect conflict_in(end_term(lee, 1)) == "not_judged"
 
     skip_to("judged", 1h, lee, week: 4)
@@ -1478,7 +1472,7 @@ test "an ended term's ladder is fixed, except that a removed child's name is era
     (lee, _, bo, _) = play_three_weeks()
     expect lee.post("/terms", term_body(3, 3)).status() == 201
     expect winners_in(end_term(lee, 1)) == `["ann","cy"]`
-    expect rows_of(bo, "/ladder") == all_time
+    expect ladder_of(bo) == all_time
 
     expect lee.delete("/children/ann").status() == 204
     for name in ["ann", "di"] { _ = enroll(lee, name) }
@@ -1488,11 +1482,11 @@ test "an ended term's ladder is fixed, except that a removed child's name is era
     expect conflict_in(end_term(lee, 1)) == "term_ended"
     expect conflict_in(lee.post("/terms", term_body(3, 4))) == "overlaps"
 
-    expect rows_of(bo, "/terms/1/ladder")
+    expect ladder_of(bo, "/terms/1/ladder")
       == ["1 null 80 0 80 [3]", "1 cy 80 0 80 [3]", "3 bo 60 0 60 [3]"]
     expect winners_in(bo.get("/terms/1")) == `[null,"cy"]`
     expect bo.get("/terms").json_at("terms.0") == bo.get("/terms/1").body
-    expect rows_of(bo, "/weeks/3/ladder")
+    expect ladder_of(bo, "/weeks/3/ladder")
       == ["1 cy 80 0 80", "2 bo 60 0 60", "3 ann 0 0 0", "3 di 0 0 0"]
   })
 }
@@ -1503,13 +1497,13 @@ test "a child who's removed before a term ends isn't on its ladder, and nobody w
     expect lee.post("/terms", term_body(1, 2)).status() == 201
     expect lee.delete("/children/bo").status() == 204
     expect winners_in(end_term(lee, 1)) == `["ann"]`
-    expect rows_of(ann, "/terms/1/ladder") == ["1 ann 80 0 80 [1]", "2 cy 10 10 0 [2]"]
+    expect ladder_of(ann, "/terms/1/ladder") == ["1 ann 80 0 80 [1]", "2 cy 10 10 0 [2]"]
 
     expect lee.post("/terms", term_body(4, 4)).status() == 201
     set_week(lee, short_plan())
     for phase in ["attacking", "judged"] { skip_to(phase, 1h, lee, week: 4) }
     expect winners_in(end_term(lee, 2)) == "[]"
-    expect rows_of(ann, "/terms/2/ladder") == ["1 ann 0 0 0 []", "1 cy 0 0 0 []"]
+    expect ladder_of(ann, "/terms/2/ladder") == ["1 ann 0 0 0 []", "1 cy 0 0 0 []"]
   })
 }
 
@@ -1543,7 +1537,7 @@ test "a term that's ended, changed and loses its winner all at once ends as it s
     }))
 
     expect replies[2..].map(reply => reply.status()).sorted() == [200, 409]
-    rows = rows_of(ann, "/terms/1/ladder")
+    rows = ladder_of(ann, "/terms/1/ladder")
     expected: List<Text> = match (replies[0].status(), rows.size) {
       (200, 2) => ["1 cy 10 10 0 [2]", "2 ann 0 0 0 []"]
       (200, 3) => ["1 null 80 0 80 [2]", "2 cy 10 10 0 [2]", "3 ann 0 0 0 []"]
@@ -1599,7 +1593,7 @@ test "/healthz gets 503 while the data folder is away, and 200 once it's back" {
       expect health_status() == 503
     }
 
-    expect ladder_of(bo) == ["1. ann 0", "1. bo 0"]
+    expect ladder_of(bo) == ["1 ann 0 0 0", "1 bo 0 0 0"]
     move_folder("away", "data")
     wait(15s)
     expect health_status() == 200
@@ -1607,7 +1601,7 @@ test "/healthz gets 503 while the data folder is away, and 200 once it's back" {
 
     kill()
     start([])
-    expect ladder_of(bo) == ["1. bo 10", "2. ann 0"]
+    expect ladder_of(bo) == ["1 bo 10 10 0", "2 ann 0 0 0"]
   })
 }
 
@@ -1733,7 +1727,7 @@ test "whatever fails, an acknowledged attack is kept and a retry doesn't score t
       if reply.end is :status(200) { expect scored(retry) == "repeat 0" }
     }
 
-    expect ladder_of(bo) == ["1. bo 11", "2. ann 0"]
+    expect ladder_of(bo) == ["1 bo 11 11 0", "2 ann 0 0 0"]
   })
 }
 
@@ -1747,7 +1741,7 @@ test "whatever fails on the weekend, each machine is judged once" {
     })
 
     expect becomes_true(2m, () => ann.get("/weeks/1/results").status() == 200)
-    expect ladder_of(ann) == ["1. bo 80", "2. ann 0"]
+    expect ladder_of(ann) == ["1 bo 80 0 80", "2 ann 0 0 0"]
   })
 }
 
