@@ -330,15 +330,6 @@ fn start_removing(name: Str) -> List<Text> {
   since.log_lines().filter(line => line.contains("REMOVE_LEADER"))
 }
 
-test "a slip in REMOVE_LEADER logs a warning" {
-  with_server(() => {
-    lee = log_in("lee")
-    expect start_removing("le")
-      == ["warn: REMOVE_LEADER=le is nobody's name, so nobody was removed"]
-    expect is_logged_in(lee)
-  })
-}
-
 test "each start logs one line that says what REMOVE_LEADER did, unless it's empty" {
   names = ["lee", "LEE", "ann", "le", "lee,max", "lee ", " ", "le\nle", ""]
   starts = [each(names), each(names)]
