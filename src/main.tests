@@ -12,111 +12,16 @@ import server/scenarios {
   count_writes_containing, day, kill, move_clock, power_loss, set_disk_fault, start, stored_rows,
   wait,
 }
+import ./scenes/helpers {
+  add_leader, all_time, attack, broken, change_password, close_building, conflict_in, credentials,
+  defeat_many, defeats_of_ann, defeats_of_bo, end_term, enroll, friday, hand_in, is_logged_in,
+  judging_body, ladder_of, log_in, longer, longer_with_wide_gate, move_judging, no_gates, order,
+  pages_of, plan, play_three_weeks, reach_weekend, resume_old_week, scored, set_week, short_plan,
+  skip_to, sort_three, sound, start_week, term_body, try_log_in, unsorted, wednesday, welcome_back,
+  with_old_data, with_server,
+}
 
 with scenarios
-
-const first_leader: List<Text> = ["LEADER_NAME=lee", "LEADER_PASSWORD=lee password"]
-
-fn with_server(scene: fn()) { scenarios.run(main, settings: first_leader, scene) }
-
-// test/old_data was saved by the release that let a child defeat one machine a hundred ways. Week 1
-// sorts five tracks, and its attacks are open until the weekend. Ann's and Bo's machines have no
-// gates. As if by `defeat_many`, Bo has beaten Ann's 15 ways and Cy 100, and Ann has beaten
-// Bo's 99.
-const old_header: [u8] = embed "../test/old_data/state.0"
-const old_journal: [u8] = embed "../test/old_data/state.1"
-const old_end: [u8] = embed "../test/old_data/state.end"
-
-fn with_old_data(scene: fn()) {
-  scenarios.run(
-    main,
-    settings: first_leader,
-    files: [
-      ("data/state.0", old_header),
-      ("data/state.1", old_journal),
-      ("data/state.end", old_end),
-    ],
-    scene,
-  )
-}
-
-fn log_in(name: Str) -> TestClient {
-  as_user(name)
-    .with_login(anonymous().post("/login", "name={name}&password={name}+password", :form))
-}
-
-fn credentials(name: Str) -> Text {
-  json.object().put("name", name).put("password", "{name} password").finish()
-}
-
-fn enroll(leader: TestClient, name: Str) -> TestClient {
-  expect leader.post("/children", credentials(name)).status() == 201
-  log_in(name)
-}
-
-// For a child in the old data, since a scene can't check a real password's hash.
-fn welcome_back(leader: TestClient, name: Str) -> TestClient {
-  password = json.object().put("password", "{name} password").finish()
-  expect leader.put("/children/{name}/password", password).status() == 204
-  log_in(name)
-}
-
-const wednesday = "2027-03-03T09:00:00Z"
-const friday = "2027-03-05T09:00:00Z"
-
-// A week's plan. `goal` is JSON and the times are text, so that each is sent just as it's written.
-fn plan(
-  tracks: Int = 3,
-  goal: Str = `"sort"`,
-  closes_at: Str = wednesday,
-  judging_at: Str? = none,
-) -> Text {
-  job = json.object().put("tracks", tracks).raw("goal", goal)
-  body = json.object().object("job", job).put("closes_at", closes_at)
-  if judging_at is some(at) { body.put("judging_at", at).finish() } else { body.finish() }
-}
-
-const sort_three = plan()
-
-// A plan to sort three tracks, in a week whose phases last this long from now.
-fn short_plan(building: Duration = 1h, attacking: Duration = 1h) -> Text {
-  closes_at = Clock.now() + building
-  plan(closes_at: "{closes_at}", judging_at: "{closes_at + attacking}")
-}
-
-fn set_week(leader: TestClient, body: Str) { expect leader.post("/weeks", body).status() == 201 }
-
-// Machines for `sort_three`. The first three are sound, and the last two aren't.
-const sound = `{"gates":[[1,2],[2,3],[1,2]]}`
-const longer = `{"gates":[[1,2],[2,3],[1,2],[1,2]]}`
-const longer_with_wide_gate = `{"gates":[[1,3],[1,2],[2,3],[1,2]]}`
-const broken = `{"gates":[[1,2],[2,3]]}`  // It fails whenever the lightest starts on the right.
-const no_gates = `{"gates":[]}`
-
-// Sets week 1's job, and returns the leader, Ann with a broken machine, and Bo with a sound one.
-fn start_week() -> (TestClient, TestClient, TestClient) {
-  lee = log_in("lee")
-  (ann, bo) = (enroll(lee, "ann"), enroll(lee, "bo"))
-  set_week(lee, sort_three)
-  hand_in(ann, 1, broken)
-  hand_in(bo, 1, sound)
-  (lee, ann, bo)
-}
-
-fn order(marbles: [Int]) -> Text { json.object().put("marbles", marbles).finish() }
-
-fn attack(client: TestClient, builder: Str, marbles: [Int], week: Int = 1) -> Reply {
-  client.post("/weeks/{week}/machines/{builder}/attacks", order(marbles))
-}
-
-// Moves the clock on, and waits for the week to reach this phase.
-fn skip_to(phase: Str, by: Duration, client: TestClient, week: Int = 1) {
-  move_clock(by)
-  expect becomes_true(10s, () => client.get("/weeks/{week}").text_at("phase") == phase)
-}
-
-fn close_building(client: TestClient) { skip_to("attacking", day * 2, client) }
-fn reach_weekend(client: TestClient) { skip_to("judged", day * 4, client) }
 
 // ## Accounts
 
@@ -187,28 +92,6 @@ test "a child whose name looks like an email address is treated like any other" 
 }
 
 // ## Leaders
-
-fn try_log_in(name: Str, password: Str, from: Str? = none) -> Reply {
-  var stranger = anonymous()
-  if from is some(address) { stranger = stranger.with_header("x-forwarded-for", address) }
-  stranger.post("/login", json.object().put("name", name).put("password", password).finish())
-}
-
-fn change_password(client: TestClient, from: Str, to: Str) -> Reply {
-  client.put("/my-password", json.object().put("old_password", from).put("password", to).finish())
-}
-
-fn is_logged_in(client: TestClient) -> Bool {
-  status = client.get("/weeks").status()
-  expect status is 200 | 401
-  status == 200
-}
-
-// Restarts the server with this leader in its settings.
-fn add_leader(name: Str) -> TestClient {
-  start(["LEADER_NAME={name}", "LEADER_PASSWORD={name} password"])
-  log_in(name)
-}
 
 test "a leader's new password ends all their sessions and nobody else's, and outlasts a restart" {
   with_server(() => {
@@ -517,12 +400,6 @@ test "a week moves on at each deadline, and not before" {
 
 // ## Moving the judging
 
-fn judging_body(moment: Moment) -> Text { json.object().put("judging_at", moment).finish() }
-
-fn move_judging(client: TestClient, from_now: Duration) -> Reply {
-  client.put("/weeks/1/judging", judging_body(Clock.now() + from_now))
-}
-
 test "a judging that's a year away can be brought forward, and then never moved again" {
   with_server(() => {
     (lee, _, bo) = start_week()
@@ -714,8 +591,6 @@ test "a child can replay their own machine, gate by gate, but not a hidden one" 
 
 // ## Attacks
 
-fn scored(reply: Reply) -> Text { "{reply.text_at("outcome")} {reply.int_at("points")}" }
-
 test "a new defeat earns points, and the same attack again earns nothing" {
   with_server(() => {
     (lee, ann, bo) = start_week()
@@ -848,19 +723,6 @@ test "an attack can't be copied, since other children only see it after the judg
 
 // ## Pages
 
-// Follows `next` to the end of the list at `path`, and returns each page.
-fn pages_of(client: TestClient, path: Str) -> List<Reply> {
-  var pages = List<Reply>(), from = ""
-  for _ in 0..5 {
-    page = client.get("{path}?from={from}")
-    pages.push(page)
-    if page.json_at("next") == "null" { return pages }
-    from = page.text_at("next")
-  }
-
-  panic("the pages don't end")
-}
-
 fn weeks_on(page: Reply) -> List<Int> {
   List.filled_by(page.int_at("weeks.size"), i => page.int_at("weeks.{i}.week"))
 }
@@ -889,31 +751,6 @@ test "a page's cursor outlasts a new week and a restart, and a bad one gets the 
   })
 }
 
-// Returns the leader, and then the old data's Ann, Bo, Cy and Di, whose defeats are stored in that
-// order, and before any newcomer's.
-fn resume_old_week() -> (TestClient, TestClient, TestClient, TestClient, TestClient) {
-  lee = log_in("lee")
-  (ann, bo) = (welcome_back(lee, "ann"), welcome_back(lee, "bo"))
-  (lee, ann, bo, welcome_back(lee, "cy"), welcome_back(lee, "di"))
-}
-
-// Each number from 0 to 118 gives a different order of five marbles, and none is sorted.
-fn unsorted(number: Int) -> List<Int> {
-  var marbles = List<Int>(), rest = number + 1
-  for weight in 1..=5 {
-    marbles.insert(marbles.size - rest % weight, weight)
-    rest /= weight
-  }
-
-  marbles
-}
-
-fn defeat_many(client: TestClient, builder: Str, count: Int) {
-  for i in 0..count {
-    expect attack(client, builder, unsorted(i)).text_at("outcome") == "defeated"
-  }
-}
-
 // What `defeats_on` should find after `defeat_many`.
 fn sent_by(name: Str, count: Int) -> List<Text> {
   List.filled_by(count, i => {
@@ -927,9 +764,6 @@ fn defeats_on(pages: [Reply]) -> List<Text> {
     .flat_map(page => List.filled_by(page.int_at("defeats.size"), i => page.json_at("defeats.{i}")))
     .sorted()
 }
-
-const defeats_of_ann = "/weeks/1/machines/ann/defeats"
-const defeats_of_bo = "/weeks/1/machines/bo/defeats"
 
 test "the pages of defeats have each one that the caller may see, once" {
   with_old_data(() => {
@@ -1035,36 +869,6 @@ test "the ladder adds up attacks and machines over the weeks, and ties share a p
 }
 
 // ## A week's ladder
-
-fn hand_in(child: TestClient, week: Int, design: Str) {
-  expect child.put("/weeks/{week}/my-machine", design).status() == 200
-}
-
-// Plays and judges three weeks, and returns the leader, Ann, Bo and Cy.
-fn play_three_weeks() -> (TestClient, TestClient, TestClient, TestClient) {
-  lee = log_in("lee")
-  (ann, bo, cy) = (enroll(lee, "ann"), enroll(lee, "bo"), enroll(lee, "cy"))
-  for _ in 0..3 { set_week(lee, short_plan()) }
-  for (child, design) in [(ann, sound), (bo, longer), (cy, no_gates)] { hand_in(child, 1, design) }
-  for (child, design) in [(ann, no_gates), (bo, longer)] { hand_in(child, 2, design) }
-  for (child, design) in [(ann, sound), (bo, longer), (cy, sound)] { hand_in(child, 3, design) }
-
-  skip_to("attacking", 1h, lee, week: 3)
-  expect scored(attack(bo, "cy", [3, 2, 1])) == "defeated 10"
-  expect scored(attack(bo, "cy", [2, 1, 3])) == "defeated 1"
-  expect scored(attack(cy, "ann", [3, 2, 1], week: 2)) == "defeated 10"
-  skip_to("judged", 1h, lee, week: 3)
-  (lee, ann, bo, cy)
-}
-
-// Each row is a child's place, name, points, points from attacks and points from machines. A term's
-// rows end with their counted weeks.
-fn ladder_of(client: TestClient, path: Str = "/ladder") -> List<Text> {
-  rows = json.parse(client.get(path).body).at("ladder").items()
-  rows.map(row => row.entries().map(field => field.value.json().replace(`"`, "")).join(" "))
-}
-
-const all_time: List<Text> = ["1 bo 221 11 210", "2 ann 160 0 160", "3 cy 90 10 80"]
 
 test "a week's ladder has only that week's points" {
   with_server(() => {
@@ -1245,16 +1049,6 @@ test "a list that's read during attacks has all of each defeat or none of it" {
 
 // ## Terms
 
-fn term_body(first: Int, last: Int, best: Int? = none, name: Str = "Autumn") -> Text {
-  term = json.object().put("name", name).put("first_week", first).put("last_week", last)
-  if best is some(count) { term.put("best", count).finish() } else { term.finish() }
-}
-
-fn conflict_in(reply: Reply) -> Text {
-  expect reply.status() == 409
-  reply.text_at("error")
-}
-
 test "a leader sets a term and replaces all of it, and it survives a crash" {
   with_server(() => {
     lee = log_in("lee")
@@ -1420,8 +1214,6 @@ test "a term's ladder has the points that an older release saved, in full" {
 }
 
 // ## Ending a term
-
-fn end_term(client: TestClient, number: Int) -> Reply { client.post("/terms/{number}/end", "") }
 
 // The winners in a reply that shows an ended term.
 fn winners_in(reply: Reply) -> Text {
