@@ -7,250 +7,21 @@ import server/access_test { Customer }
 import server/request_search
 import server/two_worlds
 import server/scenarios {
-  Reply, TestClient, anonymous, as_user, becomes_true, checkpoint, consistently,
-  count_writes_containing, day, kill, move_clock, power_loss, set_disk_fault, start, stored_rows,
-  wait,
+  Reply, TestClient, anonymous, as_user, becomes_true, checkpoint, consistently, day, kill,
+  move_clock, power_loss, set_disk_fault, start, stored_rows, wait,
 }
 import ./scenes/helpers {
   add_leader, all_time, attack, broken, change_password, close_building, conflict_in, credentials,
-  defeat_many, defeats_of_ann, defeats_of_bo, end_term, enroll, friday, hand_in, is_logged_in,
-  judging_body, ladder_of, log_in, longer, longer_with_wide_gate, move_judging, no_gates, order,
-  pages_of, plan, play_three_weeks, reach_weekend, resume_old_week, scored, set_week, short_plan,
-  skip_to, sort_three, sound, start_week, term_body, try_log_in, unsorted, welcome_back,
+  defeat_many, defeats_of_ann, defeats_of_bo, defeats_on, end_term, enroll, friday, hand_in,
+  is_logged_in, judging_body, ladder_of, log_in, longer, longer_with_wide_gate, move_judging,
+  no_gates, order, pages_of, plan, play_three_weeks, reach_weekend, resume_old_week, scored,
+  sent_by, set_week, short_plan, skip_to, sort_three, sound, start_week, term_body, try_log_in,
   with_old_data, with_server,
 }
 
 with scenarios
 
-// ## Building
-
-test "a machine is hidden from other children until building closes, and is then fixed" {
-  with_server(() => {
-    (lee, ann, bo) = start_week()
-    expect ann.get("/weeks/1/machines/ann").body == `{"size":2,"depth":2,"gates":[[1,2],[2,3]]}`
-    expect ann.get("/weeks/1/machines").body
-      == `{"machines":[{"builder":"ann","size":2,"depth":2,"my_defeats":0,"my_points":0,"example":null}]}`
-    expect ann.get("/weeks/1/machines/bo").text_at("error") == "hidden"
-    expect lee.get("/weeks/1/machines").int_at("machines.size") == 2
-    expect lee.put("/weeks/1/my-machine", sound).status() == 403
-    expect lee.put("/weeks/1", plan(tracks: 2)).text_at("error") == "has_machines"
-    expect lee.put("/weeks/1", plan(closes_at: "2027-03-03T08:00:00Z")).status() == 200
-
-    close_building(ann)
-    expect ann.get("/weeks/1/machines/bo").json_at("gates") == "[[1,2],[2,3],[1,2]]"
-    expect ann.put("/weeks/1/my-machine", sound).text_at("error") == "building_closed"
-    expect bo.delete("/weeks/1/my-machine").text_at("error") == "building_closed"
-  })
-}
-
-test "a machine can be replaced or withdrawn, and one with a bad gate is refused" {
-  with_server(() => {
-    (_, ann, _) = start_week()
-    for gate in ["[0,1]", "[2,2]", "[2,1]", "[3,4]", "[1,2,3]", "[1,2],".repeat(200) + "[1,2]"] {
-      expect ann.put("/weeks/1/my-machine", "\{\"gates\":[{gate}]\}").status() == 400
-    }
-
-    expect ann.put("/weeks/2/my-machine", sound).status() == 404
-    expect ann.put("/weeks/1/my-machine", no_gates).int_at("depth") == 0
-    expect ann.delete("/weeks/1/my-machine").status() == 204
-    expect ann.delete("/weeks/1/my-machine").status() == 404
-    expect ann.get("/weeks/1/machines/ann").status() == 404
-  })
-}
-
-test "a removed child's machine is withdrawn while building is open" {
-  with_server(() => {
-    (lee, ann, _) = start_week()
-    expect ann.delete("/weeks/1/my-machine").status() == 204
-    expect lee.delete("/children/bo").status() == 204
-    expect lee.put("/weeks/1", plan(tracks: 2)).status() == 200
-  })
-}
-
-test "a child who's removed while building is open takes no rank, even if the server then stops" {
-  with_server(() => {
-    (lee, ann, _) = start_week()
-    hand_in(ann, 1, longer_with_wide_gate)
-
-    // On a slow disk, whatever is left until after the reply isn't saved before the power fails.
-    set_disk_fault(:slow(1s))
-    expect lee.delete("/children/bo").status() == 204
-    power_loss()
-    set_disk_fault(:ok)
-    move_clock(day * 8)
-    start([])
-
-    expect becomes_true(10s, () => ann.get("/weeks/1/results").status() == 200)
-    expect ann.get("/weeks/1/results").json_at("sound")
-      == `[{"rank":1,"builder":"ann","size":4,"depth":4,"points":80}]`
-  })
-}
-
-// ## Replays
-
-test "a child can replay their own machine, gate by gate, but not a hidden one" {
-  with_server(() => {
-    (_, ann, bo) = start_week()
-    replay = ann.post("/weeks/1/machines/ann/replay", order([30, 20, 10]))
-    expect replay.json_at("steps.0") == `{"gate":[1,2],"swapped":true,"marbles":[20,30,10]}`
-    expect replay.json_at("end") == "[20,10,30]"
-    expect replay.json_at("mistake") == `{"left":1,"right":2}`
-    expect bo.post("/weeks/1/machines/bo/replay", order([3, 2, 1])).json_at("mistake") == "null"
-    expect bo.post("/weeks/1/machines/ann/replay", order([3, 2, 1])).status() == 403
-
-    for marbles in [order([]), order([1, 2]), order([1, 2, 3, 4]), order([1, -2, 3])] {
-      expect ann.post("/weeks/1/machines/ann/replay", marbles).status() == 400
-    }
-  })
-}
-
-// ## Attacks
-
-test "a new defeat earns points, and the same attack again earns nothing" {
-  with_server(() => {
-    (lee, ann, bo) = start_week()
-    cy = enroll(lee, "cy")
-    close_building(bo)
-    expect scored(attack(bo, "ann", [1, 3, 2])) == "survived 0"
-    expect scored(attack(bo, "ann", [3, 2, 1])) == "defeated 10"
-    expect scored(attack(bo, "ann", [3, 2, 1])) == "repeat 0"
-    expect scored(attack(bo, "ANN", [500, 70, 0])) == "repeat 0"
-    expect scored(attack(bo, "ann", [2, 3, 1])) == "defeated 1"
-    expect scored(attack(cy, "ann", [3, 2, 1])) == "defeated 10"
-    expect scored(attack(ann, "bo", [3, 2, 1])) == "survived 0"
-    expect attack(bo, "ann", [3, 2, 1]).json_at("replay.end") == "[2,1,3]"
-  })
-}
-
-test "a child can defeat one machine in ten ways, for 19 points" {
-  orders: List<List<Int>> = [
-    [1, 2, 4, 3],
-    [1, 3, 2, 4],
-    [1, 3, 4, 2],
-    [1, 4, 2, 3],
-    [1, 4, 3, 2],
-    [2, 1, 3, 4],
-    [2, 1, 4, 3],
-    [2, 3, 1, 4],
-    [2, 3, 4, 1],
-    [2, 4, 1, 3],
-  ]
-
-  with_server(() => {
-    lee = log_in("lee")
-    (ann, bo, cy) = (enroll(lee, "ann"), enroll(lee, "bo"), enroll(lee, "cy"))
-    set_week(lee, plan(tracks: 4))
-    hand_in(ann, 1, no_gates)
-    close_building(lee)
-    for i, marbles in orders {
-      expect scored(attack(bo, "ann", marbles)) == if i == 0 { "defeated 10" } else { "defeated 1" }
-    }
-
-    eleventh = attack(bo, "ann", [4, 3, 2, 1])
-    expect conflict_in(eleventh) == "enough"
-    expect eleventh.text_at("message").contains(" 10 ways")
-    expect bo.get(defeats_of_ann).int_at("defeats.size") == 10
-
-    expect scored(attack(bo, "ann", [10, 20, 40, 30])) == "repeat 0"
-    expect scored(attack(bo, "ann", [1, 2, 3, 4])) == "survived 0"
-    expect scored(attack(cy, "ann", [4, 3, 2, 1])) == "defeated 10"
-    expect ladder_of(bo) == ["1 bo 19 19 0", "2 cy 10 10 0", "3 ann 0 0 0"]
-  })
-}
-
-test "defeats past ten that an older release saved all stay, but get no more" {
-  with_old_data(() => {
-    (_, _, bo, _, _) = resume_old_week()
-    ladder: List<Text> = ["1 cy 109 109 0", "2 ann 108 108 0", "3 bo 24 24 0", "4 di 0 0 0"]
-    expect defeats_on(pages_of(bo, defeats_of_ann)) == sent_by("bo", 15).sorted()
-    expect ladder_of(bo) == ladder
-
-    expect conflict_in(attack(bo, "ann", unsorted(15))) == "enough"
-    expect scored(attack(bo, "ann", unsorted(14))) == "repeat 0"
-
-    skip_to("judged", day * 6, bo)
-    expect bo.get("/weeks/1/results").int_at("unsound.size") == 2
-    expect ladder_of(bo) == ladder
-  })
-}
-
-test "when several new orders are sent at once, only one is the tenth" {
-  with_old_data(() => {
-    di = welcome_back(log_in("lee"), "di")
-    defeat_many(di, "ann", 9)
-    replies = simulate(only: [], () => tasks.map_index(3, i => attack(di, "ann", unsorted(9 + i))))
-    expect replies.map(reply => reply.status()).sorted() == [200, 409, 409]
-    expect ladder_of(di).has("4 di 19 19 0")
-  })
-}
-
-test "an attack needs a rival's machine, the right marbles and the right time" {
-  with_server(() => {
-    (lee, ann, bo) = start_week()
-    _ = enroll(lee, "cy")
-    expect attack(bo, "ann", [3, 2, 1]).text_at("error") == "still_building"
-
-    close_building(bo)
-    expect attack(ann, "ann", [3, 2, 1]).text_at("error") == "own_machine"
-    expect attack(lee, "ann", [3, 2, 1]).text_at("error") == "leader"
-    expect attack(bo, "cy", [3, 2, 1]).status() == 404
-    expect attack(bo, "nobody", [3, 2, 1]).status() == 404
-    expect attack(bo, "ann", [2, 1]).status() == 400
-
-    reach_weekend(bo)
-    expect attack(bo, "ann", [3, 2, 1]).text_at("error") == "attacks_ended"
-  })
-}
-
-test "when the same attack is sent several times at once, only one scores" {
-  with_server(() => {
-    (_, _, bo) = start_week()
-    close_building(bo)
-    replies = simulate(only: [], () => tasks.map_index(3, i => attack(bo, "ann", [3 + i, 2, 1])))
-    expect replies.map(reply => scored(reply)).sorted() == ["defeated 10", "repeat 0", "repeat 0"]
-  })
-}
-
-test "an attack that fails isn't saved, even if it has an idempotency key" {
-  with_server(() => {
-    (_, ann, _) = start_week()
-    close_building(ann)
-    keyed = ann.with_header("idempotency-key", "a new key")
-    expect scored(attack(keyed, "bo", [3, 2, 987_654_321])) == "survived 0"
-    expect count_writes_containing("987654321") == 0
-  })
-}
-
-test "an attack can't be copied, since other children only see it after the judging" {
-  with_server(() => {
-    (lee, ann, bo) = start_week()
-    close_building(bo)
-    _ = attack(bo, "ann", [30, 20, 10])
-    (path, found) =
-      ("/weeks/1/machines/ann/defeats", `[{"attacker":"bo","marbles":[30,20,10],"points":10}]`)
-    expect bo.get(path).json_at("defeats") == found and lee.get(path).json_at("defeats") == found
-    expect ann.get(path).body == `{"defeats":[],"next":null}`
-
-    reach_weekend(ann)
-    expect ann.get(path).json_at("defeats") == found
-  })
-}
-
 // ## Pages of defeats
-
-// What `defeats_on` should find after `defeat_many`.
-fn sent_by(name: Str, count: Int) -> List<Text> {
-  List.filled_by(count, i => {
-    points = if i == 0 { 10 } else { 1 }
-    json.object().put("attacker", name).put("marbles", unsorted(i)).put("points", points).finish()
-  })
-}
-
-fn defeats_on(pages: [Reply]) -> List<Text> {
-  pages
-    .flat_map(page => List.filled_by(page.int_at("defeats.size"), i => page.json_at("defeats.{i}")))
-    .sorted()
-}
 
 test "the pages of defeats have each one that the caller may see, once" {
   with_old_data(() => {

@@ -151,6 +151,13 @@ pub fn pages_of(client: TestClient, path: Str) -> List<Reply> {
   panic("the pages don't end")
 }
 
+// Each row of these pages of defeats, as JSON, in sorted order.
+pub fn defeats_on(pages: [Reply]) -> List<Text> {
+  pages
+    .flat_map(page => List.filled_by(page.int_at("defeats.size"), i => page.json_at("defeats.{i}")))
+    .sorted()
+}
+
 // Each row is a child's place, name, points, points from attacks and points from machines. A term's
 // rows end with their counted weeks.
 pub fn ladder_of(client: TestClient, path: Str = "/ladder") -> List<Text> {
@@ -244,4 +251,12 @@ pub fn defeat_many(client: TestClient, builder: Str, count: Int) {
   for i in 0..count {
     expect attack(client, builder, unsorted(i)).text_at("outcome") == "defeated"
   }
+}
+
+// What `defeats_on` should find after `defeat_many`.
+pub fn sent_by(name: Str, count: Int) -> List<Text> {
+  List.filled_by(count, i => {
+    points = if i == 0 { 10 } else { 1 }
+    json.object().put("attacker", name).put("marbles", unsorted(i)).put("points", points).finish()
+  })
 }
