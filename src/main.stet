@@ -12,7 +12,7 @@
 //   can read the shape in a defeat's key, so main.tests also compares every route in two worlds.
 // - The list of machines disagrees with a machine's defeats, or shows an example that isn't one.
 //   Both read the same saved rows, which `State.rules` keeps real. The claims in attacks.stet, and
-//   main.tests compares the two lists.
+//   scenes/defeats.tests compares the two lists.
 // - A machine changes after building closes, or a result changes at all. `State.rules`.
 // - Building or attacks reopen, as when the judging is moved. `State.rules`.
 // - A week moves on before its deadline, or anything earns the wrong points. `State.rules`.
