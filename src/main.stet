@@ -24,7 +24,7 @@
 // - A week is in two terms. The unique index of `State.terms`, and a proof in `State.rules`.
 // - A term gives a child less than their best weeks would. The claims in standing.stet.
 // - A child's weekly ladders don't add up to their all-time points. Both are totals of the same
-//   saved rows, which the store's indexes keep, and main.tests compares them.
+//   saved rows, which the store's indexes keep, and scenes/results.tests compares them.
 // - A term's weeks or ladder change after it has ended. Its ladder is saved with ids and no names,
 //   and `State.rules` keeps that row and the term as they are.
 // - /healthz hides failing saves, or fails for a member's refused request. Only a trial save in
