@@ -28,7 +28,7 @@
 // - A term's weeks or ladder change after it has ended. Its ladder is saved with ids and no names,
 //   and `State.rules` keeps that row and the term as they are.
 // - /healthz hides failing saves, or fails for a member's refused request. Only a trial save in
-//   health.stet sets its answer, and main.tests tries each kind of save with each fault.
+//   health.stet sets its answer, and scenes/health.tests tries each kind of save with each fault.
 // - Some of a full club that looks at once get nothing, or another's reply. Long reads take turns
 //   in reading.stet, by the claim below, and share nothing. test/support/attacks.stet compares
 //   them.
