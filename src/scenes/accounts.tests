@@ -40,6 +40,19 @@ test "a new password or a removal logs a child out" {
   })
 }
 
+test "logging out ends just that session, even after a restart" {
+  with_server(() => {
+    first = enroll(log_in("lee"), "ann")
+    second = log_in("ann")
+    expect first.post("/logout", "").status() == 204
+    expect not is_logged_in(first) and is_logged_in(second)
+
+    kill()
+    start([])
+    expect not is_logged_in(first) and is_logged_in(second)
+  })
+}
+
 // The library counts wrong guesses by name and address, and a new password doesn't clear the count.
 test "with a new password, a child can log in within half a minute of a classmate's last guess" {
   with_server(() => {
@@ -262,6 +275,37 @@ test "a new name that's in both settings isn't left a leader" {
   with_server(() => {
     start(["REMOVE_LEADER=max", "LEADER_NAME=max", "LEADER_PASSWORD=max password"])
     expect try_log_in("max", "max password").status() == 401
+  })
+}
+
+test "a child's name in LEADER_NAME logs a warning, adds nobody, and is used up" {
+  settings: List<Text> = ["LEADER_NAME=ann", "LEADER_PASSWORD=a leader's password"]
+  with_server(() => {
+    lee = log_in("lee")
+    ann = enroll(lee, "ann")
+    since = checkpoint()
+    start(settings)
+    expect since.was_logged("WARNING: no working admin has the admin's name")
+    expect ann.get("/children").status() == 403
+    expect try_log_in("ann", "a leader's password").status() == 401
+
+    expect lee.delete("/children/ann").status() == 204
+    start(settings)
+    expect try_log_in("ann", "a leader's password").status() == 401
+  })
+}
+
+test "LEADER_NAME adds a leader even to a full club" {
+  with_server(() => {
+    lee = log_in("lee")
+    names = List.filled_by(499, i => "child{i}")
+    for name in names {
+      expect lee.post("/children", credentials(name)).status() == 201
+    }
+
+    kim = add_leader("kim")
+    expect kim.get("/children").json_at("children") == json.encode(names)
+    expect kim.post("/children", credentials("ann")).status() == 507
   })
 }
 

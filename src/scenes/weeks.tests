@@ -27,6 +27,34 @@ test "a leader sets a job, which is judged on the weekend and survives a crash" 
   })
 }
 
+test "a week's instructions put its job into words" {
+  (body, instructions) = each<(Text, Text)>(
+    (
+      plan(tracks: 3, goal: `"sort"`),
+      "Sort 3 marbles, from the lightest on the left to the heaviest on the right.",
+    ),
+    (
+      plan(tracks: 4, goal: `{"lightest":2}`),
+      "Bring the lightest 2 of 4 marbles to the left, in any order.",
+    ),
+    (
+      plan(tracks: 4, goal: `{"heaviest":3}`),
+      "Bring the heaviest 3 of 4 marbles to the right, in any order.",
+    ),
+    (
+      plan(tracks: 5, goal: `"middle"`),
+      "Bring the middle weight of 5 marbles to the middle track, with the lighter ones on its left "
+        + "and the heavier ones on its right.",
+    ),
+  )
+
+  with_server(() => {
+    lee = log_in("lee")
+    set_week(lee, body)
+    expect lee.get("/weeks/1").text_at("instructions") == instructions
+  })
+}
+
 test "a plan that's sent again with its idempotency key sets just one week" {
   with_server(() => {
     keyed = log_in("lee").with_header("idempotency-key", "a new key")
