@@ -1,6 +1,6 @@
 // Marble Sorter Showdown: a coding club's ladder of compare-and-swap machines.
 //
-// What must never happen, and what stops it:
+// What must never happen, and what stops it (`State.rules` is in rules.stet):
 // - A machine that can be defeated is called sound, or one fails with no order to show it. The
 //   claims in judge.stet and ranking.stet, then `State.rules` for what's saved, and the claims in
 //   results.stet for what's shown.
