@@ -34,7 +34,7 @@ pub State is saved_state.Stored {
 fn week_rules(before: State, after: State, edit tx: Tx) {
   State { weeks, machines, .. } = after
 
-  set_by_leader = weeks.all_changes(before.weeks, (_, old_week, new_week) => {
+  planned_by_leader = weeks.all_changes(before.weeks, (_, old_week, new_week) => {
     is_same_plan = old_week?.job == new_week?.job and old_week?.schedule == new_week?.schedule
     is_still_building =
       (old_week?.is_building(tx.now) else true) and (new_week?.is_building(tx.now) else false)
@@ -43,23 +43,23 @@ fn week_rules(before: State, after: State, edit tx: Tx) {
     is_same_plan or (tx.role >= leader_role and (is_still_building or moves_judging))
   })
 
-  kept_set_by_leader = tx.keeps_rule(
+  kept_planned_by_leader = tx.keeps_rule(
     "only a leader plans a week, and once building closes can only move a judging that's to come",
-    set_by_leader,
+    planned_by_leader,
   )
-  proved require kept_set_by_leader
+  proved require kept_planned_by_leader
 
   // The phase may be moved on late, so until then it's the deadline that keeps children out.
-  stays_closed = weeks.all_changes(before.weeks, (_, old_week, new_week) => {
+  deadline_stays = weeks.all_changes(before.weeks, (_, old_week, new_week) => {
     was = old_week?.schedule else return true
     (tx.now < was.closes_at or new_week?.schedule.closes_at == was.closes_at)
       and (tx.now < was.judging_at or new_week?.schedule.judging_at == was.judging_at)
   })
 
-  kept_stays_closed = tx.keeps_rule("a deadline that has come never moves", stays_closed)
-  proved require kept_stays_closed
+  kept_deadline_stays = tx.keeps_rule("a deadline that has come never moves", deadline_stays)
+  proved require kept_deadline_stays
 
-  in_order = weeks.all_changes(before.weeks, (_, old_week, new_week) => {
+  phases_in_order = weeks.all_changes(before.weeks, (_, old_week, new_week) => {
     match (old_week?.phase, new_week?.phase) {
       (none, some(:building))
         | (some(:building), some(:attacking))
@@ -68,11 +68,11 @@ fn week_rules(before: State, after: State, edit tx: Tx) {
     }
   })
 
-  kept_in_order =
-    tx.keeps_rule("a week goes through its phases in order, and is never removed", in_order)
-  proved require kept_in_order
+  kept_phases_in_order =
+    tx.keeps_rule("a week goes through its phases in order, and is never removed", phases_in_order)
+  proved require kept_phases_in_order
 
-  on_time = weeks.all_changes(before.weeks, (_, old_week, new_week) => {
+  waits_for_deadline = weeks.all_changes(before.weeks, (_, old_week, new_week) => {
     week = old_week else return true
     new_week?.phase == week.phase or match week.phase {
       :building => tx.now >= week.schedule.closes_at
@@ -80,15 +80,16 @@ fn week_rules(before: State, after: State, edit tx: Tx) {
     }
   })
 
-  kept_on_time = tx.keeps_rule("a week never leaves a phase before its deadline", on_time)
-  proved require kept_on_time
+  kept_waits_for_deadline =
+    tx.keeps_rule("a week never leaves a phase before its deadline", waits_for_deadline)
+  proved require kept_waits_for_deadline
 
-  same_job = weeks.all_changes(before.weeks, (number, old_week, new_week) => {
+  job_stays = weeks.all_changes(before.weeks, (number, old_week, new_week) => {
     old_week is none or old_week?.job == new_week?.job or machines.count_under(number) == 0
   })
 
-  kept_same_job = tx.keeps_rule("a job doesn't change under its machines", same_job)
-  proved require kept_same_job
+  kept_job_stays = tx.keeps_rule("a job doesn't change under its machines", job_stays)
+  proved require kept_job_stays
 }
 
 // Whether `new` is this week with only its judging moved, from one time that's yet to come to
@@ -120,16 +121,16 @@ fn machine_rules(before: State, after: State, edit tx: Tx) {
   )
   proved require kept_built_in_time
 
-  well_built = machines.all_changes(before.machines, ((number, builder), _, new_machine) => {
+  fits_its_week = machines.all_changes(before.machines, ((number, builder), _, new_machine) => {
     stored = new_machine else return true
     stored.read(private_rows.read_as(builder)) is some(built)
       and weeks.get(number) is some(week)
       and fits(built.gates, week.job.tracks)
   })
 
-  kept_well_built =
-    tx.keeps_rule("a machine is its builder's, and fits its week's tracks", well_built)
-  proved require kept_well_built
+  kept_fits_its_week =
+    tx.keeps_rule("a machine is its builder's, and fits its week's tracks", fits_its_week)
+  proved require kept_fits_its_week
 }
 
 // ## Defeats
@@ -155,19 +156,24 @@ fn defeat_rules(before: State, after: State, edit tx: Tx) {
     tx.keeps_rule("a child attacks only a rival, and only while attacks are open", sent_in_time)
   proved require kept_sent_in_time
 
-  is_real = defeats.all_changes(before.defeats, ((number, builder, attacker, shape), _, row) => {
-    defeat = row?.read(private_rows.read_as(attacker)) else return false
-    stored = machines.get((number, builder)) else return false
-    built = stored.read(private_rows.read_as(builder)) else return false
-    weeks.get(number) is some(week)
-      and defeat.marbles.size == week.job.tracks
-      and shape == shape_of(defeat.marbles)
-      and judge.is_defeated_by(week.job, built.gates, defeat.marbles)
-  })
+  defeats_machine = defeats.all_changes(
+    before.defeats,
+    ((number, builder, attacker, shape), _, row) => {
+      defeat = row?.read(private_rows.read_as(attacker)) else return false
+      stored = machines.get((number, builder)) else return false
+      built = stored.read(private_rows.read_as(builder)) else return false
+      weeks.get(number) is some(week)
+        and defeat.marbles.size == week.job.tracks
+        and shape == shape_of(defeat.marbles)
+        and judge.is_defeated_by(week.job, built.gates, defeat.marbles)
+    },
+  )
 
-  kept_is_real =
-    tx.keeps_rule("a saved attack defeats its machine, and is kept under its shape", is_real)
-  proved require kept_is_real
+  kept_defeats_machine = tx.keeps_rule(
+    "a saved attack defeats its machine, and is kept under its shape",
+    defeats_machine,
+  )
+  proved require kept_defeats_machine
 
   // The amounts are written out, so that a slip in points.stet can't change the rule with it. Two
   // defeats that were saved together could each pass for the first, so they come one at a time.
@@ -197,39 +203,40 @@ fn defeat_rules(before: State, after: State, edit tx: Tx) {
 fn result_rules(before: State, after: State, edit tx: Tx) {
   State { weeks, machines, awards, .. } = after
 
-  are_final = awards.all_changes(before.awards, ((number, _), old_award, _) => {
+  saved_at_judging = awards.all_changes(before.awards, ((number, _), old_award, _) => {
     old_award is none
       and before.weeks.get(number)?.phase == :attacking
       and weeks.get(number)?.phase == :judged
   })
 
-  kept_are_final =
-    tx.keeps_rule("results are saved only as their week is judged, and are final", are_final)
-  proved require kept_are_final
+  kept_saved_at_judging =
+    tx.keeps_rule("results are saved only as their week is judged, and are final", saved_at_judging)
+  proved require kept_saved_at_judging
 
   has_machine = awards.all_changes(before.awards, (key, _, _) => machines.has(key))
   kept_has_machine = tx.keeps_rule("each result has a machine", has_machine)
   proved require kept_has_machine
 
-  well_judged = awards.all_changes(before.awards, ((number, builder), _, new_award) => {
+  suits_machine = awards.all_changes(before.awards, ((number, builder), _, new_award) => {
     award = new_award else return false
     stored = machines.get((number, builder)) else return false
     built = stored.read(private_rows.read_as(builder)) else return false
     weeks.get(number) is some(week) and award.verdict.suits(week.job, built.gates)
   })
 
-  kept_well_judged = tx.keeps_rule(
+  kept_suits_machine = tx.keeps_rule(
     "a result has its machine's size and depth, and a failure has an order that shows it",
-    well_judged,
+    suits_machine,
   )
-  proved require kept_well_judged
+  proved require kept_suits_machine
 
-  all_judged = weeks.all_changes(before.weeks, (number, _, new_week) => {
+  has_every_result = weeks.all_changes(before.weeks, (number, _, new_week) => {
     new_week?.phase != :judged or machines.all().under(number).keys().all(key => awards.has(key))
   })
 
-  kept_all_judged = tx.keeps_rule("each machine of a judged week has a result", all_judged)
-  proved require kept_all_judged
+  kept_has_every_result =
+    tx.keeps_rule("each machine of a judged week has a result", has_every_result)
+  proved require kept_has_every_result
 
   fairly_ranked = weeks.all_changes(before.weeks, (number, _, new_week) => {
     new_week?.phase != :judged or ranking.has_right_ranks(after.verdicts_in(number))
@@ -273,22 +280,23 @@ pub proof fn new_state_has_true_results() { claim State {}.has_true_results() }
 fn term_rules(before: State, after: State, edit tx: Tx) {
   State { weeks, terms, final_ladders, .. } = after
 
-  led = terms.all_changes(before.terms, (_, _, new_term) => {
+  set_by_leader = terms.all_changes(before.terms, (_, _, new_term) => {
     tx.role >= leader_role and new_term is not none
   })
 
-  kept_led = tx.keeps_rule("only a leader sets a term, and none is removed", led)
-  proved require kept_led
+  kept_set_by_leader =
+    tx.keeps_rule("only a leader sets a term, and none is removed", set_by_leader)
+  proved require kept_set_by_leader
 
-  ended_in_time = final_ladders.all_changes(before.final_ladders, (number, _, _) => {
+  ended_once_judged = final_ladders.all_changes(before.final_ladders, (number, _, _) => {
     term = terms.get(number) else return false
     tx.role >= leader_role
       and every week in term.first_week..=term.last_week { weeks.get(week)?.phase == :judged }
   })
 
-  kept_ended_in_time =
-    tx.keeps_rule("only a leader ends a term, once all of its weeks are judged", ended_in_time)
-  proved require kept_ended_in_time
+  kept_ended_once_judged =
+    tx.keeps_rule("only a leader ends a term, once all of its weeks are judged", ended_once_judged)
+  proved require kept_ended_once_judged
 
   stays_ended = final_ladders.all_old_rows(before.final_ladders, _ => false)
     and terms.all_changes(before.terms, (number, old_term, _) => {
