@@ -6,7 +6,7 @@ import server/private_rows { Private }
 import server/verbs { Verbs }
 import ./access
 import ./accounts
-import ./attacks
+import ./defeats
 import ./job { Job }
 import ./machine { Gate }
 import ./reading
@@ -93,14 +93,14 @@ fn list(caller: SignedIn<Text>, request: Request, number: Int) -> MachinesRespon
     MachinesResponse {
       machines: accounts.children(club).filter_map(child => {
         Machine { gates } = try access.read_machine(state, viewer, number, child.id)
-        mine = attacks.own_tally(state, viewer, week, number, child.id)
+        mine = defeats.own_tally(state, viewer, week, number, child.id)
         Listing {
           builder: child.name,
           size: gates.size,
           depth: machine.depth(gates),
           my_defeats: mine.defeats,
           my_points: mine.points,
-          example: attacks.example(state, viewer, week, number, child.id),
+          example: defeats.example(state, viewer, week, number, child.id),
         }
       }),
     }

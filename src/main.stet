@@ -8,10 +8,11 @@
 // - An attack scores twice, or without being a real defeat. A defeat's key is its shape
 //   (shape.stet), and `State.rules` lets that row be saved once.
 // - A child sees another's machine early. The claims in access.stet, and those below.
-// - A child learns another's marbles early. The same, and the claims in attacks.stet. Any module
-//   can read the shape in a defeat's key, so main.tests also compares every route in two worlds.
+// - A child learns another's marbles early. The same, and the claims in defeats.stet and
+//   attacks.stet. Any module can read the shape in a defeat's key, so main.tests also compares
+//   every route in two worlds.
 // - The list of machines disagrees with a machine's defeats, or shows an example that isn't one.
-//   Both read the same saved rows, which `State.rules` keeps real. The claims in attacks.stet, and
+//   Both read the same saved rows, which `State.rules` keeps real. The claims in defeats.stet, and
 //   scenes/defeats.tests compares the two lists.
 // - A machine changes after building closes, or a result changes at all. `State.rules`.
 // - Building or attacks reopen, as when the judging is moved. `State.rules`.
@@ -51,6 +52,7 @@ import ./accounts
 import ./attacks
 import ./building
 import ./clockwork
+import ./defeats
 import ./health
 import ./ladder
 import ./reading
@@ -89,6 +91,7 @@ fn add_routes(edit router: http.Router<Text>) {
   building.add_routes(edit router)
   replays.add_routes(edit router)
   attacks.add_routes(edit router)
+  defeats.add_routes(edit router)
   results.add_routes(edit router)
   terms.add_routes(edit router)
   ladder.add_routes(edit router)
