@@ -27,13 +27,13 @@ pub fn add_routes(edit router: http.Router<Text>) {
 const max_defeats = 10
 
 type Outcome = survived | repeat | defeated
-data Score { outcome: Outcome, points: Size }
+data AttackResult { outcome: Outcome, points: Size }
 
 // The machine that's attacked, and what it has to do.
 data Target { number: Int, builder: Text, job: Job, gates: List<Gate> }
 
 // Saves the attack if it's a new defeat. Fails if the attacker has no room for another.
-fn score(edit state: State, attacker: Str, target: Target, marbles: [Int]) -> Score {
+fn score(edit state: State, attacker: Str, target: Target, marbles: [Int]) -> AttackResult {
   require machine.fits(target.gates, target.job.tracks), marbles.size == target.job.tracks
 
   // An attack earns points just when it defeats the machine and hasn't been sent before. The child
@@ -57,11 +57,11 @@ fn score(edit state: State, attacker: Str, target: Target, marbles: [Int]) -> Sc
   }
 
   if not judge.is_defeated_by(target.job, target.gates, marbles) {
-    return Score { outcome: :survived, points: 0 }
+    return AttackResult { outcome: :survived, points: 0 }
   }
 
   key: DefeatKey = (target.number, target.builder, attacker, shape_of(marbles))
-  if state.defeats.has(key) { return Score { outcome: :repeat, points: 0 } }
+  if state.defeats.has(key) { return AttackResult { outcome: :repeat, points: 0 } }
 
   earlier = state.defeats.count_under((target.number, target.builder, attacker))
   if earlier >= max_defeats {
@@ -73,7 +73,7 @@ fn score(edit state: State, attacker: Str, target: Target, marbles: [Int]) -> Sc
 
   earned = points.for_defeat(earlier)
   state.defeats.insert(key, Private(attacker, Defeat { marbles: copy marbles, points: earned }))
-  Score { outcome: :defeated, points: earned }
+  AttackResult { outcome: :defeated, points: earned }
 }
 
 // Returns the week, or fails unless it's between the close of building and the judging.
