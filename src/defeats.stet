@@ -9,9 +9,9 @@ import server/store
 import server/verbs { Verbs }
 import ./access { Viewer }
 import ./accounts
+import ./paging { Cursor, page_size }
 import ./reading
 import ./state { Defeat, DefeatKey, State, Week }
-import ./weeks { Cursor, page_size }
 
 pub fn add_routes(edit router: http.Router<Text>) {
   router.read("GET /weeks/:number/machines/:builder/defeats", list_defeats)

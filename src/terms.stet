@@ -5,11 +5,11 @@ import server/http { Created, Reply, Request, Response, SignedIn, Staff }
 import server/members { Members }
 import server/verbs { Verbs }
 import ./ladder
+import ./paging { Cursor, page_size }
 import ./reading
 import ./standing
 import ./state { database, State }
 import ./term { Term }
-import ./weeks { Cursor, page_size }
 
 pub fn add_routes(edit router: http.Router<Text>) {
   router.read("GET /terms", list)

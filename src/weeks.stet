@@ -4,6 +4,7 @@ import json { Json }
 import server/http { Created, Reply, Request, Response, SignedIn, Staff }
 import server/verbs { Verbs }
 import ./job { Job }
+import ./paging { Cursor, page_size }
 import ./reading
 import ./schedule { Schedule }
 import ./state { database, Phase, State, Week }
@@ -39,11 +40,6 @@ fn describe(state: State, number: Int, week: Week) -> WeekResponse {
     judging_at: week.schedule.judging_at,
   }
 }
-
-pub const page_size = 100
-
-// `from` is the previous page's `next`.
-pub data Cursor is http.Query { from: Text = "" }
 
 data WeeksResponse { weeks: List<WeekResponse>, next: Text? }
 WeeksResponse is Json { writes_null = true }
