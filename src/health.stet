@@ -78,6 +78,9 @@ const padding_keys = 16
 const padding_key_size = 8_000
 
 // The store writes the key of a row that's added and then removed, though no row comes of it.
+//
+// That takes a table whose keys have text of any length. Of those, only the machines have no index
+// to keep up. A table just for this would change the saved types, and could stop a rollback.
 fn write_padding(edit state: State) {
   claim identical(state, State { ..old state, machines: state.machines })
   claim every key: (Int, Text) {

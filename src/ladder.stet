@@ -17,8 +17,9 @@ pub fn add_routes(edit router: http.Router<Text>) {
   router.read("GET /terms/:number/ladder", show_term)
 }
 
-// `name` is none for a child who left after the term ended. Only a term's ladder shows
-// `counted_weeks`.
+// `name` is null for a child who left after the term ended, which takes `writes_null`. That would
+// also give every ladder a null `counted_weeks`, where only a term's has the field at all. So it's
+// doubly optional: none leaves it out, and `some(none)`, which would be null, is never used.
 data Rung {
   place: Int,
   name: Text?,
@@ -39,6 +40,8 @@ fn describe(club: Members, rows: [Standing]) -> Ladder {
       points: row.score.points(),
       from_attacks: row.score.from_attacks,
       from_machines: row.score.from_machines,
+
+      // A plain `some(row.counted_weeks)` would write null on the other ladders.
       counted_weeks: if row.counted_weeks is none { none } else { some(row.counted_weeks) },
     }),
   }

@@ -85,7 +85,8 @@ pub type State {
   // By number, from 1.
   pub weeks: store.Table<Int, Week, store.InMemory, WeekIndexes> = store.Table(),
 
-  // By week and builder.
+  // By week and builder. The trial save in health.stet also adds rows under week 0, and removes
+  // them in the same change, so keep that week unused and the builder's text unlimited.
   pub machines: store.Table<(Int, Text), Private<Machine>> = store.Table(),
 
   pub defeats: store.Table<DefeatKey, Private<Defeat>, store.InMemory, DefeatIndexes> =
