@@ -9,8 +9,8 @@
 //   (shape.stet), and `State.rules` lets that row be saved once.
 // - A child sees another's machine early. The claims in access.stet, and those below.
 // - A child learns another's marbles early. The same, and the claims in defeats.stet and
-//   attacks.stet. Any module can read the shape in a defeat's key, so main.tests also compares
-//   every route in two worlds.
+//   attack_secrecy.stet. Any module can read the shape in a defeat's key, so main.tests also
+//   compares every route in two worlds.
 // - The list of machines disagrees with a machine's defeats, or shows an example that isn't one.
 //   Both read the same saved rows, which `State.rules` keeps real. The claims in defeats.stet, and
 //   scenes/defeats.tests compares the two lists.
