@@ -1,16 +1,16 @@
 // Plays a week of heavy attacks on the built server, and times its lists, alone and with the whole
 // club looking at once. Every machine is as large as is allowed, and each child defeats the next
-// `rivals` of them ten ways. Its settings are those of week.stet.
-import exec
+// `rivals` of them ten ways.
 import json { Json }
 import tasks
 import web
-import ./week { credentials, design, log_in, plan, put, start, wait_for }
+import ./club {
+  attack, enroll, judge_soon, kill_and_restart, ladder_of, largest_design, log_in, max_children,
+  plan, put, start, stop, wait_for,
+}
 
 data Listing { my_defeats: Int, my_points: Int, example: List<Int>? }
 data Machines is Json { machines: List<Listing> }
-data Rung { from_attacks: Int }
-data Ladder is Json { ladder: List<Rung> }
 
 // The machines never touch the last track, so each of these defeats them. The ways from 0 to 9
 // are different attacks, and each is lighter than the one before.
@@ -35,7 +35,7 @@ fn timed_list(client: web.Client, label: Str) -> List<Listing> {
 // several. Each has to get in time just what that member gets alone.
 fn look_at_once(members: [web.Client], path: Url) {
   began = Clock.monotonic()
-  replies = tasks.map_index(week.max_children + 1, max_tasks: tasks.unlimited, i => {
+  replies = tasks.map_index(max_children + 1, max_tasks: tasks.unlimited, i => {
     members[i % members.size].get(path).body
   })
 
@@ -76,9 +76,8 @@ pub fn play(children: Int, rivals: Int) {
   _ = lee.post("/weeks", :json(plan(1h, 1h)))
   _ = lee.post("/terms", :json(`{"name":"Autumn","first_week":1,"last_week":1}`))
   var clients = List.filled_by(children, i => {
-    _ = lee.post("/children", :json(credentials("child{i}")))
-    client = log_in("child{i}")
-    put(client, "/weeks/1/my-machine", design(is_broken: true))
+    client = enroll(lee, "child{i}")
+    put(client, "/weeks/1/my-machine", largest_design(is_broken: true))
     client
   })
 
@@ -87,9 +86,8 @@ pub fn play(children: Int, rivals: Int) {
   wait_for(lee, "attacking")
   _ = tasks.map_index(children, max_tasks: 32, i => {
     for rival in i + 1..=i + rivals {
-      path: Url = "/weeks/1/machines/child{rival % children}/attacks"
       for way in 0..10 {
-        _ = clients[i].post(path, :json(json.object().put("marbles", marbles_for(i, way)).finish()))
+        _ = attack(clients[i], "child{rival % children}", marbles_for(i, way))
       }
     }
   })
@@ -113,10 +111,9 @@ pub fn play(children: Int, rivals: Int) {
     }
   }
 
-  put(lee, "/weeks/1/judging", json.object().put("judging_at", Clock.now() + 3s).finish())
+  judge_soon(lee)
   wait_for(lee, "judged")
-  _ = exec.stop(server, :kill, 0s)
-  server = start()
+  kill_and_restart(edit server)
   judged = List.filled_by(children, i => Listing { ..own[i], example: everyones[i] })
   if timed_list(clients[0], "a child's list, once judged") != judged {
     panic("a judged list is wrong")
@@ -125,11 +122,10 @@ pub fn play(children: Int, rivals: Int) {
   look_at_every_list(clients)
   look_at_once(clients, "/weeks/1/results")
   for path in ladders {
-    if lee.get_json<Ladder>(path).ladder
-        != List.filled(children, Rung { from_attacks: rivals * 19 }) {
+    if ladder_of(lee, path).map(rung => rung.from_attacks) != List.filled(children, rivals * 19) {
       panic("a ladder is wrong")
     }
   }
 
-  if exec.stop(server, :term, 10s) is not :exited(0) { panic("the server didn't stop cleanly") }
+  stop(server)
 }

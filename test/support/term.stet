@@ -1,16 +1,16 @@
 // Plays the longest term on the built server. Every child builds a machine each week, and defeats
-// another four times, so 499 children make 103,792 defeats. Its settings are those of week.stet.
-import exec
+// another four times, so 499 children make 103,792 defeats.
 import json { Json }
 import tasks
 import web
-import ./week { credentials, log_in, plan, put, start, wait_for }
+import ./club {
+  attack, enroll, judge_soon, kill_and_restart, ladder_of, log_in, plan, put, remove, start, stop,
+  wait_for,
+}
 
 const weeks = 52
 const defeats_per_week = 4
 
-data Rung { points: Int }
-data Ladder is Json { ladder: List<Rung> }
 data Term is Json { winners: List<Text> }
 
 // The first two children's machines have no gates, and the others' are the same bubble sort.
@@ -31,14 +31,14 @@ fn play_weeks(lee: web.Client, children: [web.Client]) {
   for number in 1..=weeks {
     wait_for(lee, "attacking", number)
     _ = tasks.map_index(children.size, max_tasks: 32, i => {
-      path: Url = "/weeks/{number}/machines/child{if i == 0 { 1 } else { 0 }}/attacks"
+      builder = if i == 0 { "child1" } else { "child0" }
       for heavy in 0..defeats_per_week {
         marbles = List.filled_by(10, track => if track == heavy { 9 } else { 1 })
-        _ = children[i].post(path, :json(json.object().put("marbles", marbles).finish()))
+        _ = attack(children[i], builder, marbles, week: number)
       }
     })
 
-    put(lee, "/weeks/{number}/judging", json.object().put("judging_at", Clock.now() + 3s).finish())
+    judge_soon(lee, number)
   }
 
   for number in 1..=weeks { wait_for(lee, "judged", number) }
@@ -47,7 +47,7 @@ fn play_weeks(lee: web.Client, children: [web.Client]) {
 // Each week is worth 13 from attacks, and 80 more for a sound machine.
 fn check_ladder(client: web.Client, path: Url, children: Int, counted: Int) {
   began = Clock.monotonic()
-  ladder = client.get_json<Ladder>(path).ladder
+  ladder = ladder_of(client, path)
   took = Clock.monotonic() - began
   Console.print("{Str(path)}: {took}")
   if took >= 1s { panic("a ladder took over a second") }
@@ -59,11 +59,7 @@ fn check_ladder(client: web.Client, path: Url, children: Int, counted: Int) {
 pub fn play(children: Int) {
   var server = start()
   lee = log_in("lee")
-  clients = List.filled_by(children, i => {
-    _ = lee.post("/children", :json(credentials("child{i}")))
-    log_in("child{i}")
-  })
-
+  clients = List.filled_by(children, i => enroll(lee, "child{i}"))
   play_weeks(lee, clients)
   _ = lee.post("/terms", :json(`{"name":"The year","first_week":1,"last_week":52,"best":51}`))
   check_ladder(clients[0], "/ladder", children, counted: weeks)
@@ -76,9 +72,8 @@ pub fn play(children: Int) {
   if winners.size != children - 2 { panic("the winners are wrong") }
 
   // The fixed ladder is really on the disk, with the row of the child who has left.
-  _ = lee.request("/children/child0", web.Request { method: "DELETE" })
-  _ = exec.stop(server, :kill, 0s)
-  server = start()
+  remove(lee, "child0")
+  kill_and_restart(edit server)
   check_ladder(lee, "/terms/1/ladder", children, counted: 51)
-  if exec.stop(server, :term, 10s) is not :exited(0) { panic("the server didn't stop cleanly") }
+  stop(server)
 }
