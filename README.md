@@ -6,20 +6,162 @@ finding marble orders that defeat one another's. On the weekend the service test
 light and heavy marbles, and ranks the sound machines by size and depth. There's a ladder for each
 week, for each term and for all time.
 
+## The game
+Tracks are numbered from 1 on the left. The gate `[1,3]` swaps the marbles on tracks 1 and 3 if the
+left one is heavier. A machine's *size* is its number of gates, and its *depth* is how many rounds
+they take if gates on different tracks work at once. Weights are whole numbers from 0, and may tie.
+
+| A job's `goal` | What the machine has to do |
+|-|-|
+| `"sort"` | Sort the marbles, with the lightest on the left |
+| `{"lightest": 3}` | Bring the lightest three to the left, in any order |
+| `{"heaviest": 3}` | Bring the heaviest three to the right, in any order |
+| `"middle"` | On an odd number of tracks, bring the middle weight to the middle, with lighter ones on its left |
+
+A week is `building` until `closes_at`, then `attacking` until `judging_at`, and then `judged`. If
+`judging_at` is left out, it's the next Saturday at noon UTC. A leader can move it, earlier or later,
+until it has come, and so may cut the attacks short. After that a move gets 409 `attacks_ended`, even if
+the results aren't out yet.
+
+Sound machines rank by size, and depth breaks ties. Two attacks by one child on one machine are the
+same if their marbles are in the same *relative* order, as 3 1 2 and 30 10 20 are.
+
+| For | Points |
+|-|-|
+| A child's first defeat of a machine | 10 |
+| Each of the next nine different orders that defeat it | 1 |
+| Any new order that defeats it after those, which gets 409 `enough` | 0 |
+| An order that has scored, sent again with any weights, which is always a `repeat` | 0 |
+| An order that the machine handles, which is always `survived` | 0 |
+| A sound machine that ranks first, second or third | 80, 70 or 60 |
+| Any other sound machine | 50 |
+
 ## Running it
+Build the server, and start it with the name and password of the club's first leader.
+
     stet build
     LEADER_NAME=lee LEADER_PASSWORD='a long password' tmp/main
 
 It listens on 127.0.0.1:8080 and keeps its data in data/. `HOST`, `PORT` and `DATA` change those,
-and `HOSTS` lists the names that it answers to. The `LEADER_` settings add a leader the first time
-that each name is given, so a club can have several. They do so even if the club already has its 500
-members. If `LEADER_NAME` is a present child's name, the server logs a warning and adds nobody, and
-that name can never be a leader's, even once the child has been removed.
+and `HOSTS` lists the names that it answers to. Before a real club uses it, read
+[Looking after the server](#looking-after-the-server) and [Backups](#backups).
 
+## A week in a minute
+Lee enrolls Ann and Bo, and sets a week with 20 seconds for building and 20 for attacks. Ann's machine
+is a gate short, so Bo defeats it, and his own is judged sound. Leave the new server running, and paste
+this into another terminal. It needs curl, sed and GNU date.
+
+    call() { curl -s -X "$2" "127.0.0.1:8080$3" -H "Authorization: Bearer $1" ${4:+--json "$4"}; echo; }
+    login() { curl -s 127.0.0.1:8080/login -d "name=$1&password=a+long+password" | sed 's/.*"token":"\([^"]*\)".*/\1/'; }
+    after() { date -u -d "$1 seconds" +%FT%TZ; }
+
+    lee=$(login lee)
+    call $lee POST /children '{"name": "ann", "password": "a long password"}'
+    call $lee POST /children '{"name": "bo", "password": "a long password"}'
+    ann=$(login ann) bo=$(login bo)
+
+    call $lee POST /weeks '{"job": {"tracks": 3, "goal": "sort"},
+      "closes_at": "'$(after 20)'", "judging_at": "'$(after 40)'"}'
+    call $ann PUT /weeks/1/my-machine '{"gates": [[1,2], [2,3]]}'
+    call $bo PUT /weeks/1/my-machine '{"gates": [[1,2], [2,3], [1,2]]}'
+
+    sleep 22
+    call $bo POST /weeks/1/machines/ann/attacks '{"marbles": [3, 2, 1]}'     # defeated: 10 points
+    call $bo POST /weeks/1/machines/ann/attacks '{"marbles": [30, 20, 10]}'  # a repeat: 0 points
+    call $bo GET /weeks/1/machines                                           # how each has fared
+
+    sleep 20
+    call $ann GET /weeks/1/results
+    call $ann GET /ladder
+
+The last line shows Bo in first place with 90 points: 10 for his attack and 80 for his machine.
+
+## A term
+A term is a run of 1 to 52 week numbers with a ladder of its own, which has only their points. These
+steps carry on from the week above.
+
+1. Set the term. Its weeks may be past or not set yet, but can't be in another term. So that a child
+   can miss a week, only their `best` highest-scoring weeks count. Leave that out to count them all.
+
+       call $lee POST /terms '{"name": "Autumn", "first_week": 1, "last_week": 12, "best": 10}'
+
+2. Set each week as usual. Its own ladder shows who won it, and the term's shows who's ahead, with
+   each child's `counted_weeks`. Of two equal weeks, the earlier counts.
+
+       call $ann GET /weeks/1/ladder
+       call $ann GET /terms/1/ladder
+
+3. A term can only end once each of its weeks has been judged. To finish early, shorten it first.
+   This replaces all four fields, and `best` can't be more than the weeks that are left in it.
+
+       call $lee PUT /terms/1 '{"name": "Autumn", "first_week": 1, "last_week": 1}'
+
+4. End it, and give prizes to its `winners`, who are those in first place with more than 0 points.
+   This can't be undone, and a term can't be deleted.
+
+       call $lee POST /terms/1/end
+
+Its ladder is then fixed. A child who joins later isn't on it, and one who's removed later keeps
+their row and place, with a null name. A child who's removed *before* the end isn't on it at all, so
+end the term before you remove those who are leaving. Once a term has been set, a release from
+before terms won't open the data.
+
+## Routes
+All but the first two need a token. A failure is `{"error": code, "message": words}`. The lists of
+weeks, terms and defeats come 100 at a time: pass a reply's `next` as `?from=`.
+
+| Route | Who | Body, or what it shows |
+|-|-|-|
+| `GET /healthz` | anyone | Whether the server is up, and its saves aren't failing |
+| `POST /login` | anyone | `name`, `password`. The reply has the `token` |
+| `POST /logout` | members | |
+| `PUT /my-password` | leaders | `old_password`, `password`. The reply has a new `token`, and their others stop working |
+| `GET /children`, `POST /children` | leaders | `name`, `password` |
+| `PUT /children/:name/password` | leaders | `password` |
+| `DELETE /children/:name` | leaders | |
+| `POST /weeks`, `PUT /weeks/:number` | leaders | `job`, `closes_at`, and perhaps `judging_at` |
+| `PUT /weeks/:number/judging` | leaders | `judging_at`, in the future and after `closes_at`. Works during the attacks too |
+| `GET /weeks`, `GET /weeks/:number` | members | The job, its deadlines, its `phase`, and its `term` or null |
+| `PUT /weeks/:number/my-machine`, or `DELETE` | children | `gates` |
+| `GET /weeks/:number/machines` | members | The machines that the caller may see, and how each has fared (below) |
+| `GET /weeks/:number/machines/:builder` | members | One machine's gates |
+| `POST /weeks/:number/machines/:builder/replay` | members | `marbles`. Shows each gate at work, and earns nothing |
+| `POST /weeks/:number/machines/:builder/attacks` | children | `marbles`. The `outcome` is `defeated`, `repeat` or `survived` |
+| `GET /weeks/:number/machines/:builder/defeats` | members | The caller's own defeats of it, and everyone's after the judging |
+| `GET /weeks/:number/results` | members | The ranking, and an order that defeats each unsound machine |
+| `GET /ladder` | members | Each child's points from all weeks |
+| `GET /weeks/:number/ladder` | members | The same for one week, in any phase |
+| `POST /terms`, `PUT /terms/:number` | leaders | `name`, `first_week`, `last_week`, and perhaps `best` |
+| `GET /terms`, `GET /terms/:number` | members | Those four, whether it has `ended`, and its `winners` |
+| `POST /terms/:number/end` | leaders | Fixes the term's ladder for good, once all of its weeks are judged |
+| `GET /terms/:number/ladder` | members | Each child's points from their `best` weeks of the term, and their `counted_weeks` |
+
+Each entry in a week's list of machines has its `builder`, `size` and `depth`, and always these too:
+
+| Field | What it shows |
+|-|-|
+| `my_defeats` | How many of the caller's attacks on it have scored. It's 0 for a leader, and for the caller's own machine |
+| `my_points` | What those earned |
+| `example` | An order that has defeated it, as the weights that were sent, ready to be a replay's `marbles`. It's null if there's none |
+
+Of several defeats, `example` is the lightest on track 1, then on track 2, and so on. It doesn't say
+who sent it. Only attacks that scored count, even if their sender has since been removed. So a repeat
+doesn't, even with lighter weights, and nor does the order that the judging gives. **Until the
+judging, a child's `example` comes only from their own defeats,** since they could copy a classmate's
+for points. A leader's always comes from everyone's, and so does a child's after the judging.
+
+## Looking after the server
+### A monitor
 Have a monitor watch `GET /healthz`, since deadlines aren't extended for a fault. It gets 503 within
 5 seconds of a save failing for a fault of the disk or the data folder, and the log says why. Reads
 still work meanwhile. Within 15 seconds of the fault being mended it gets 200 again, with no restart.
 **A disk that hangs doesn't count as failing.** Its saves wait and never fail, so `/healthz` stays at 200.
+
+### Adding and removing leaders
+`LEADER_NAME` and `LEADER_PASSWORD` add a leader the first time that each name is given, so a club can
+have several. They do so even if the club already has its 500 members. If `LEADER_NAME` is a present
+child's name, the server logs a warning and adds nobody, and that name can never be a leader's, even
+once the child has been removed.
 
 Only whoever runs the server can remove a leader, even the last one. Restart it with
 `REMOVE_LEADER=name`, and then check its log, which has one line like these whenever the setting isn't
@@ -35,6 +177,7 @@ though each later start then warns. A removed leader's name can't be a leader's 
 to add them back. If `LEADER_NAME` and `REMOVE_LEADER` give the same new name, the removal wins, and uses
 the name up. A leader whose password has got out can change it with `PUT /my-password`.
 
+### Guessed passwords
 Wrong passwords are limited by name and address, so a child who keeps guessing can stop a classmate
 from logging in there, though not end their session. Give the classmate a new password with
 `PUT /children/:name/password`. They can log in again with that, and anyone who guessed right is
@@ -87,136 +230,6 @@ make those removals and set those passwords again straight away, with `REMOVE_LE
 **Deadlines that have passed since the backup take effect at once.** As the server starts, building
 closes and weeks are judged, on just the machines that the backup has. A deadline that was put off
 since the backup is back at its old time. No week can then be reopened.
-
-## A week in a minute
-This needs curl, sed and GNU date.
-
-    call() { curl -s -X "$2" "127.0.0.1:8080$3" -H "Authorization: Bearer $1" ${4:+--json "$4"}; echo; }
-    login() { curl -s 127.0.0.1:8080/login -d "name=$1&password=a+long+password" | sed 's/.*"token":"\([^"]*\)".*/\1/'; }
-    after() { date -u -d "$1 seconds" +%FT%TZ; }
-
-    lee=$(login lee)
-    call $lee POST /children '{"name": "ann", "password": "a long password"}'
-    call $lee POST /children '{"name": "bo", "password": "a long password"}'
-    ann=$(login ann) bo=$(login bo)
-
-    call $lee POST /weeks '{"job": {"tracks": 3, "goal": "sort"},
-      "closes_at": "'$(after 20)'", "judging_at": "'$(after 40)'"}'
-    call $ann PUT /weeks/1/my-machine '{"gates": [[1,2], [2,3]]}'
-    call $bo PUT /weeks/1/my-machine '{"gates": [[1,2], [2,3], [1,2]]}'
-
-    sleep 22
-    call $bo POST /weeks/1/machines/ann/attacks '{"marbles": [3, 2, 1]}'     # defeated: 10 points
-    call $bo POST /weeks/1/machines/ann/attacks '{"marbles": [30, 20, 10]}'  # a repeat: 0 points
-    call $bo GET /weeks/1/machines                                           # how each has fared
-
-    sleep 20
-    call $ann GET /weeks/1/results
-    call $ann GET /ladder
-
-## A term
-A term is a run of 1 to 52 week numbers with a ladder of its own, which has only their points. These
-steps carry on from the week above.
-
-1. Set the term. Its weeks may be past or not set yet, but can't be in another term. So that a child
-   can miss a week, only their `best` highest-scoring weeks count. Leave that out to count them all.
-
-       call $lee POST /terms '{"name": "Autumn", "first_week": 1, "last_week": 12, "best": 10}'
-
-2. Set each week as usual. Its own ladder shows who won it, and the term's shows who's ahead, with
-   each child's `counted_weeks`. Of two equal weeks, the earlier counts.
-
-       call $ann GET /weeks/1/ladder
-       call $ann GET /terms/1/ladder
-
-3. A term can only end once each of its weeks has been judged. To finish early, shorten it first.
-   This replaces all four fields, and `best` can't be more than the weeks that are left in it.
-
-       call $lee PUT /terms/1 '{"name": "Autumn", "first_week": 1, "last_week": 1}'
-
-4. End it, and give prizes to its `winners`, who are those in first place with more than 0 points.
-   This can't be undone, and a term can't be deleted.
-
-       call $lee POST /terms/1/end
-
-Its ladder is then fixed. A child who joins later isn't on it, and one who's removed later keeps
-their row and place, with a null name. A child who's removed *before* the end isn't on it at all, so
-end the term before you remove those who are leaving. Once a term has been set, a release from
-before terms won't open the data.
-
-## The game
-Tracks are numbered from 1 on the left. The gate `[1,3]` swaps the marbles on tracks 1 and 3 if the
-left one is heavier. A machine's *size* is its number of gates, and its *depth* is how many rounds
-they take if gates on different tracks work at once. Weights are whole numbers from 0, and may tie.
-
-| A job's `goal` | What the machine has to do |
-|-|-|
-| `"sort"` | Sort the marbles, with the lightest on the left |
-| `{"lightest": 3}` | Bring the lightest three to the left, in any order |
-| `{"heaviest": 3}` | Bring the heaviest three to the right, in any order |
-| `"middle"` | On an odd number of tracks, bring the middle weight to the middle, with lighter ones on its left |
-
-A week is `building` until `closes_at`, then `attacking` until `judging_at`, and then `judged`. If
-`judging_at` is left out, it's the next Saturday at noon UTC. A leader can move it, earlier or later,
-until it has come, and so may cut the attacks short. After that a move gets 409 `attacks_ended`, even if
-the results aren't out yet.
-
-Sound machines rank by size, and depth breaks ties. Two attacks by one child on one machine are the
-same if their marbles are in the same *relative* order, as 3 1 2 and 30 10 20 are.
-
-| For | Points |
-|-|-|
-| A child's first defeat of a machine | 10 |
-| Each of the next nine different orders that defeat it | 1 |
-| Any new order that defeats it after those, which gets 409 `enough` | 0 |
-| An order that has scored, sent again with any weights, which is always a `repeat` | 0 |
-| An order that the machine handles, which is always `survived` | 0 |
-| A sound machine that ranks first, second or third | 80, 70 or 60 |
-| Any other sound machine | 50 |
-
-## Routes
-All but the first two need a token. A failure is `{"error": code, "message": words}`. The lists of
-weeks, terms and defeats come 100 at a time: pass a reply's `next` as `?from=`.
-
-| Route | Who | Body, or what it shows |
-|-|-|-|
-| `GET /healthz` | anyone | Whether the server is up, and its saves aren't failing |
-| `POST /login` | anyone | `name`, `password`. The reply has the `token` |
-| `POST /logout` | members | |
-| `PUT /my-password` | leaders | `old_password`, `password`. The reply has a new `token`, and their others stop working |
-| `GET /children`, `POST /children` | leaders | `name`, `password` |
-| `PUT /children/:name/password` | leaders | `password` |
-| `DELETE /children/:name` | leaders | |
-| `POST /weeks`, `PUT /weeks/:number` | leaders | `job`, `closes_at`, and perhaps `judging_at` |
-| `PUT /weeks/:number/judging` | leaders | `judging_at`, in the future and after `closes_at`. Works during the attacks too |
-| `GET /weeks`, `GET /weeks/:number` | members | The job, its deadlines, its `phase`, and its `term` or null |
-| `PUT /weeks/:number/my-machine`, or `DELETE` | children | `gates` |
-| `GET /weeks/:number/machines` | members | The machines that the caller may see, and how each has fared (below) |
-| `GET /weeks/:number/machines/:builder` | members | One machine's gates |
-| `POST /weeks/:number/machines/:builder/replay` | members | `marbles`. Shows each gate at work, and earns nothing |
-| `POST /weeks/:number/machines/:builder/attacks` | children | `marbles`. The `outcome` is `defeated`, `repeat` or `survived` |
-| `GET /weeks/:number/machines/:builder/defeats` | members | The caller's own defeats of it, and everyone's after the judging |
-| `GET /weeks/:number/results` | members | The ranking, and an order that defeats each unsound machine |
-| `GET /ladder` | members | Each child's points from all weeks |
-| `GET /weeks/:number/ladder` | members | The same for one week, in any phase |
-| `POST /terms`, `PUT /terms/:number` | leaders | `name`, `first_week`, `last_week`, and perhaps `best` |
-| `GET /terms`, `GET /terms/:number` | members | Those four, whether it has `ended`, and its `winners` |
-| `POST /terms/:number/end` | leaders | Fixes the term's ladder for good, once all of its weeks are judged |
-| `GET /terms/:number/ladder` | members | Each child's points from their `best` weeks of the term, and their `counted_weeks` |
-
-Each entry in a week's list of machines has its `builder`, `size` and `depth`, and always these too:
-
-| Field | What it shows |
-|-|-|
-| `my_defeats` | How many of the caller's attacks on it have scored. It's 0 for a leader, and for the caller's own machine |
-| `my_points` | What those earned |
-| `example` | An order that has defeated it, as the weights that were sent, ready to be a replay's `marbles`. It's null if there's none |
-
-Of several defeats, `example` is the lightest on track 1, then on track 2, and so on. It doesn't say
-who sent it. Only attacks that scored count, even if their sender has since been removed. So a repeat
-doesn't, even with lighter weights, and nor does the order that the judging gives. **Until the
-judging, a child's `example` comes only from their own defeats,** since they could copy a classmate's
-for points. A leader's always comes from everyone's, and so does a child's after the judging.
 
 ## What's proved
 Of the stored data, whichever route or job changes it:
