@@ -1,6 +1,6 @@
 # Marble Sorter Showdown
 
-An HTTP service for a coding club. Each week a leader sets a job for two to ten marble tracks.
+This is an HTTP service for a coding club. Each week a leader sets a job for two to ten marble tracks.
 Children build machines from compare-and-swap gates, and once building closes they earn points by
 finding marble orders that defeat one another's. On the weekend the service tests every pattern of
 light and heavy marbles, and ranks the sound machines by size and depth. There's a ladder for each
@@ -155,7 +155,8 @@ for points. A leader's always comes from everyone's, and so does a child's after
 Have a monitor watch `GET /healthz`, since deadlines aren't extended for a fault. It gets 503 within
 5 seconds of a save failing for a fault of the disk or the data folder, and the log says why. Reads
 still work meanwhile. Within 15 seconds of the fault being mended it gets 200 again, with no restart.
-**A disk that hangs doesn't count as failing.** Its saves wait and never fail, so `/healthz` stays at 200.
+**A disk that hangs doesn't count as failing.** Its saves wait and never fail, so `/healthz` stays
+at 200.
 
 ### Adding and removing leaders
 `LEADER_NAME` and `LEADER_PASSWORD` add a leader the first time that each name is given, so a club can
@@ -232,7 +233,9 @@ closes and weeks are judged, on just the machines that the backup has. A deadlin
 since the backup is back at its old time. No week can then be reopened.
 
 ## What's proved
-Of the stored data, whichever route or job changes it:
+`stet prove` checks these statements for every possible input, where a test tries only some.
+
+These hold of the stored data, whichever route or job changes it:
 - Each machine of a judged week has one result, under its own builder, and there are no others.
   Results never change.
 - A machine that's called sound does its job for every order of marbles, of any weights, and so for
@@ -261,12 +264,11 @@ machine a second time. One more is checked and not proved: no new defeat takes a
 from one machine. The proofs are about changes, so they say nothing of what an older release saved,
 which may include up to 100 defeats of one machine by one child.
 
-Of the accounts:
-- No request removes a leader or changes another leader's password. Only part of that is proved: no
-  route lets a member remove themselves, or overrides the account library's check of who may manage
-  whom. That this check keeps a leader to children's accounts is only tested.
+No request removes a leader or changes another leader's password. Only part of that is proved: no
+route lets a member remove themselves, or overrides the account library's check of who may manage
+whom. That this check keeps a leader to children's accounts is only tested.
 
-Of working out the replies:
+These hold of the code that works out the replies:
 - A week's results are shown just when it's judged. They have each saved result once, with its
   builder's name, and the sound ones go by rank.
 - Every row of a replay has exactly the marbles that went in, where the gates so far have put them.
@@ -296,29 +298,46 @@ All the proofs trust the library's store and sign-in. They say nothing of how lo
 of a request that fails with a crash, which saves nothing.
 
 ## What's only tested
-- That valid requests are accepted, and that a week does move on once its deadline has come, even
-  one that was moved.
-- That no other reply hints at a hidden machine or at another child's marbles, as through a page's
-  `next`. These tests run the server with and without the secret, and compare what others are sent.
-- That a child's lists of defeats and machines are as quick however many defeats are hidden from them.
-- That data saved under the old limit of 100 defeats still opens, with all of its points.
-- That `my_defeats` and `my_points` agree with the caller's list of defeats, and that replaying an
-  `example` shows a mistake, even for defeats that an older release saved.
-- That the pages of weeks, terms and defeats have each row once.
-- That a child's weekly ladders add up to their all-time points, even those that an older release
-  saved, and that the earlier of two equal weeks counts.
-- A term's `winners`, and that its ladder stays as it stood at the end, but for a removed child's name.
-- The ladders' totals, writing replies as JSON, the date of the weekend, and who may manage accounts.
-- That a leader's new password or removal ends their sessions, and that no request removes a leader
-  or changes another's password.
-- That the steps for backups run as they're shown here, and what a restore undoes.
-- The three ways round a child's guessing at a leader's password.
-- That a start's log says truly what `REMOVE_LEADER` did.
-- That removing a child does withdraw their machines from the open weeks, whenever the server stops.
-- That a child's requests store nothing but their sessions, machines and defeats.
-- That crashes, disk faults and simultaneous attacks lose nothing and score nothing twice.
-- That `/healthz` follows a moved data folder, a full disk and failing syncs, and no other refusal.
-- That a full club that looks at once is served within 10 seconds, and each member gets the reply that
+The tests check everything below, but no proof covers it.
+
+**Weeks and requests**
+- Valid requests are accepted, and a week does move on once its deadline has come, even one that was
+  moved.
+- A week's `instructions` and the date of its weekend are right.
+- Replies are written as the right JSON, and an attack or a change to a term that has several faults
+  gets the right refusal.
+- The pages of weeks, terms and defeats have each row once.
+
+**Secrets**
+- No other reply hints at a hidden machine or at another child's marbles, as through a page's `next`.
+  These tests run the server with and without the secret, and compare what others are sent.
+- A child's lists of defeats and machines are as quick however many defeats are hidden from them.
+
+**Points, ladders and terms**
+- `my_defeats` and `my_points` agree with the caller's list of defeats, and replaying an `example`
+  shows a mistake, even for defeats that an older release saved.
+- The ladders' totals are right, and a child's weekly ladders add up to their all-time points, even
+  those that an older release saved.
+- The earlier of two equal weeks counts, and a term has the right `winners`. Its ladder stays as it
+  stood at the end, but for a removed child's name.
+
+**Accounts**
+- Only a leader manages accounts, and no request removes a leader or changes another's password.
+- Logging out ends just that session. A leader's new password or removal ends all of theirs.
+- Removing a child does withdraw their machines from the open weeks, whenever the server stops.
+- `LEADER_NAME` adds a leader to a full club, but never under a child's name. A start's log says truly
+  what `REMOVE_LEADER` did.
+- The three ways round a child's guessing at a leader's password all work.
+
+**The data and its faults**
+- Crashes, disk faults and simultaneous attacks lose nothing and score nothing twice.
+- A child's requests store nothing but their sessions, machines and defeats.
+- Data saved under the old limit of 100 defeats still opens, with all of its points.
+- `/healthz` follows a moved data folder, a full disk and failing syncs, and no other refusal.
+- The steps for backups run as they're shown here, and a restore undoes what this page says it does.
+
+**Speed**
+- A full club that looks at once is served within 10 seconds, and each member gets the reply that
   they'd get alone.
 
 test/one_week.stet plays a week on the built server, and slow/full_club.stet does that with 499
