@@ -31,8 +31,8 @@ same if their marbles are in the same *relative* order, as 3 1 2 and 30 10 20 ar
 | A child's first defeat of a machine | 10 |
 | Each of the next nine different orders that defeat it | 1 |
 | Any new order that defeats it after those, which gets 409 `enough` | 0 |
-| An order that has scored, sent again with any weights, which is always a `repeat` | 0 |
-| An order that the machine handles, which is always `survived` | 0 |
+| An order that has scored, sent again with any weights, which is a `repeat` even after those | 0 |
+| An order that the machine handles, which is `survived` even after those | 0 |
 | A sound machine that ranks first, second or third | 80, 70 or 60 |
 | Any other sound machine | 50 |
 
